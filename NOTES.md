@@ -1,0 +1,14 @@
+# Notes
+
+## Open questions about the spec
+- **What is "the same data"?** The spec's list of what's recorded can't say, so each call also names its tables and says whether it writes. Data is the same if the table is, whatever the row.
+- **Which result supplied an argument, if several had it?** The log can't say, so a call is taken to need all of them. That includes a result that only echoes its own argument, since a filter's result looks just like that. This can hide a saving, but never invents one.
+- **Should writes be batched?** The spec speaks of fetches and reads, and moving a write can change what a failure leaves behind. So no write is ever called waste, though each counts toward the budget.
+- **Is starting two calls together a saved round trip?** It's counted as one, since the caller waits once and not twice. The backend still gets both calls.
+
+## Rules that must always hold
+1. A repeated read is never called redundant if a write to the same data came between.
+2. Calls are never suggested for one batch, or to be started together, when one needs the other's result, even by way of other calls.
+3. No call is counted toward more than one saving.
+4. All of a report's fixes can be made together, so its savings add up.
+5. A log passes its budget exactly when it's within every limit.
