@@ -1,0 +1,45 @@
+// The record of one call to a backend, and a log of them in the order that they started.
+
+pub data Call {
+  // Where the program made the call, such as "feed.stet:14". Waste is reported by site.
+  site: Text,
+  // The query or the route, with its arguments left out.
+  shape: Text,
+  // A call that changes anything, takes a lock or ends a transaction is a write.
+  access: Access,
+  // The tables, collections or other stores that it touches. If it names none, it may touch any.
+  tables: List<Text> = [],
+  // Every value that fills in the shape, such as "user:7".
+  arguments: List<Text> = [],
+  // The values in the result that a later call could pass, spelled as that call would spell them.
+  returned_keys: List<Text> = [],
+  // Both times are measured from one origin, such as the start of the test.
+  start: Duration,
+  finish: Duration,
+}
+
+pub type Access = read | write
+
+// Drops the returned keys that were also arguments. Use it for a call whose rows repeat what it was
+// given, such as a tenant's id, or later calls that pass that id will seem to need this one. Don't
+// use it for a call that picks among its arguments.
+pub fn Call.without_echoes(self) -> Call {
+  arguments = Set.of(@arguments)
+  Call { ..self, returned_keys: @returned_keys.filter(key => not arguments.has(key)) }
+}
+
+// The position is the call's place in the list that was given.
+pub data FinishedBeforeStart { position: Size, site: Text }
+
+FinishedBeforeStart is Shown {
+  fn text(self) -> Text { "call {@position}, from {@site}, finished before it started" }
+}
+
+// Sorts a log by start time. Calls that started at the same time keep their order.
+pub fn in_start_order(calls: [Call]) -> List<Call> fails FinishedBeforeStart {
+  if calls.find_where(call => call.finish < call.start) is some(position) {
+    fail FinishedBeforeStart { position, site: calls[position].site }
+  }
+
+  calls.sorted_by(call => call.start)
+}
