@@ -43,3 +43,13 @@ pub fn in_start_order(calls: [Call]) -> List<Call> fails FinishedBeforeStart {
 
   calls.sorted_by(call => call.start)
 }
+
+// For each call of a sorted log, returns the position of the first call that started after it
+// finished, or the log's size if none did. Comparing these, and not times, keeps calls in order
+// when the clock is too coarse to tell them apart.
+pub fn find_ends(calls: [Call]) -> List<Size> {
+  List.filled_by(calls.size, position => {
+    finish = calls[position].finish
+    max(position + 1, calls.partition_point(call => call.start < finish))
+  })
+}

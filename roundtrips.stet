@@ -3,12 +3,17 @@
 pub module
 
 import ./call
+import ./findings
 import ./links
+import ./rereads
+import ./versions
 
 pub type Call = call.Call
 pub type Access = call.Access
 pub type FinishedBeforeStart = call.FinishedBeforeStart
 pub type Link = links.Link
+pub type Fix = findings.Fix
+pub type Finding = findings.Finding
 
 // What was found in a log. It refers to each call by its position in `calls`.
 pub type Report {
@@ -16,11 +21,18 @@ pub type Report {
   pub readonly calls: List<Call>,
   // For each call, the earlier results that supplied its arguments.
   pub readonly links: List<List<Link>>,
+  // The fixes, in the order of their first calls.
+  pub readonly findings: List<Finding>,
 }
 
 // Examines the calls that one page, request or job made. They may be in any order, but those that
 // started at the same time are taken to have been made in the order given.
 pub fn analyze(log: [Call]) -> Report fails FinishedBeforeStart {
   calls = call.in_start_order(log)
-  Report { links: links.find_links(calls), calls }
+  ends = call.find_ends(calls)
+  verdicts = rereads.find_rereads(calls, versions.find_versions(calls, ends))
+  Report { links: links.find_links(calls), findings: findings.gather_findings(verdicts), calls }
 }
+
+// The round trips that all of the fixes would save together.
+pub fn Report.waste(self) -> Size { @findings.sum(finding => finding.saved.size) }

@@ -1,6 +1,6 @@
 // Helpers for writing short logs by hand.
 
-import roundtrips { Call }
+import roundtrips { Call, Fix, analyze }
 
 // A read of one table, which is also its site and its shape. Keys are separated by spaces.
 pub fn get(table_name: Str, arguments: Str = "", returned: Str = "") -> Call {
@@ -29,4 +29,9 @@ pub fn during(start_ms: Int, finish_ms: Int, call: Call) -> Call {
 // Has each call take 10 ms, and start as the one before it finishes.
 pub fn in_turn(calls: [Call]) -> List<Call> {
   List.filled_by(calls.size, i => during(i * 10, i * 10 + 10, calls[i]))
+}
+
+// The calls of each finding that has this fix.
+pub fn groups(fix: Fix, log: [Call]) -> List<List<Size>> {
+  analyze(log).findings.filter(finding => finding.fix == fix).map(finding => finding.calls)
 }

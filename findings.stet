@@ -1,0 +1,40 @@
+// Each call gets one verdict, and the calls that share a verdict make up a finding. That's what
+// keeps a call from being counted twice.
+
+pub type Fix = reuse
+
+pub data Advice { fix: Fix, anchor: Size }
+
+// A call that's `undecided` is a read that could be moved, and that no fix has taken yet.
+pub type Verdict = leave_alone | undecided | advise(Advice)
+
+// One fix, and the calls that it's for.
+pub data Finding {
+  fix: Fix,
+  // The read whose result should be reused.
+  anchor: Size,
+  // The calls that the fix is for, in order. None of them is in any other finding.
+  calls: List<Size>,
+  // Those of the calls whose round trips the fix would save.
+  saved: List<Size>,
+}
+
+// Returns the findings in the order of their first calls.
+pub fn gather_findings(verdicts: [Verdict]) -> List<Finding> {
+  var groups = Map<Advice, List<Size>>()
+  for position, verdict in verdicts {
+    if verdict is :advise(advice) { groups.get_or_insert(advice, []).push(position) }
+  }
+
+  var findings = List<Finding>()
+  for advice, members in groups {
+    findings.push(Finding {
+      fix: advice.fix,
+      anchor: advice.anchor,
+      calls: members,
+      saved: members,
+    })
+  }
+
+  findings
+}
