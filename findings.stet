@@ -1,7 +1,9 @@
 // Each call gets one verdict, and the calls that share a verdict make up a finding. That's what
 // keeps a call from being counted twice.
 
-pub type Fix = reuse
+// - reuse: The calls repeat an earlier read, and could use its result.
+// - batch: The calls fetch one item each, and could be one call.
+pub type Fix = reuse | batch
 
 pub data Advice { fix: Fix, anchor: Size }
 
@@ -11,7 +13,7 @@ pub type Verdict = leave_alone | undecided | advise(Advice)
 // One fix, and the calls that it's for.
 pub data Finding {
   fix: Fix,
-  // The read whose result should be reused.
+  // For a reuse, the read whose result should be reused. Otherwise the first of the calls.
   anchor: Size,
   // The calls that the fix is for, in order. None of them is in any other finding.
   calls: List<Size>,
@@ -28,12 +30,12 @@ pub fn gather_findings(verdicts: [Verdict]) -> List<Finding> {
 
   var findings = List<Finding>()
   for advice, members in groups {
-    findings.push(Finding {
-      fix: advice.fix,
-      anchor: advice.anchor,
-      calls: members,
-      saved: members,
-    })
+    saved = match advice.fix {
+      :reuse => members
+      :batch => members[1..]
+    }
+
+    findings.push(Finding { fix: advice.fix, anchor: advice.anchor, calls: members, saved })
   }
 
   findings

@@ -2,9 +2,11 @@
 
 pub module
 
+import ./batches
 import ./call
 import ./findings
 import ./links
+import ./needs
 import ./rereads
 import ./versions
 
@@ -30,7 +32,11 @@ pub type Report {
 pub fn analyze(log: [Call]) -> Report fails FinishedBeforeStart {
   calls = call.in_start_order(log)
   ends = call.find_ends(calls)
-  verdicts = rereads.find_rereads(calls, versions.find_versions(calls, ends))
+  rounds = needs.find_rounds(calls)
+
+  // A call goes to the first of these that can save it, since an earlier fix saves more work.
+  var verdicts = rereads.find_rereads(calls, versions.find_versions(calls, ends))
+  batches.find_batches(calls, rounds, edit verdicts)
   Report { links: links.find_links(calls), findings: findings.gather_findings(verdicts), calls }
 }
 
