@@ -3,7 +3,8 @@
 
 // - reuse: The calls repeat an earlier read, and could use its result.
 // - batch: The calls fetch one item each, and could be one call.
-pub type Fix = reuse | batch
+// - overlap: The calls are independent but waited for each other, and could be started together.
+pub type Fix = reuse | batch | overlap
 
 pub data Advice { fix: Fix, anchor: Size }
 
@@ -22,7 +23,7 @@ pub data Finding {
 }
 
 // Returns the findings in the order of their first calls.
-pub fn gather_findings(verdicts: [Verdict]) -> List<Finding> {
+pub fn gather_findings(verdicts: [Verdict], ends: [Size]) -> List<Finding> {
   var groups = Map<Advice, List<Size>>()
   for position, verdict in verdicts {
     if verdict is :advise(advice) { groups.get_or_insert(advice, []).push(position) }
@@ -33,10 +34,28 @@ pub fn gather_findings(verdicts: [Verdict]) -> List<Finding> {
     saved = match advice.fix {
       :reuse => members
       :batch => members[1..]
+      :overlap => find_waits(members, ends)
     }
 
+    if saved.is_empty() { continue }
     findings.push(Finding { fix: advice.fix, anchor: advice.anchor, calls: members, saved })
   }
 
   findings
+}
+
+// Finds the most calls of a group that ran one after another, and returns one call for each wait
+// between them. Calls that already ran side by side have no wait to save.
+fn find_waits(members: [Size], ends: [Size]) -> List<Size> {
+  var waits = List<Size>(), earliest_end = ends[members[0]]
+  for position in members[1..] {
+    if position >= earliest_end {
+      waits.push(position)
+      earliest_end = ends[position]
+    } else {
+      earliest_end = min(earliest_end, ends[position])
+    }
+  }
+
+  waits
 }

@@ -48,3 +48,15 @@ pub fn find_rounds(calls: [Call]) -> List<Size> {
 
   rounds
 }
+
+// For each call, returns the position by which everything that it needs had ended. It could have
+// been started along with any call from there on.
+pub fn find_ready_positions(calls: [Call], ends: [Size]) -> List<Size> {
+  var earlier = Needs.new(), ready = List<Size>()
+  for position, call in calls {
+    ready.push(earlier.highest(call))
+    earlier.note(call, ends[position])
+  }
+
+  ready
+}

@@ -7,6 +7,7 @@ import ./call
 import ./findings
 import ./links
 import ./needs
+import ./overlaps
 import ./rereads
 import ./versions
 
@@ -37,7 +38,13 @@ pub fn analyze(log: [Call]) -> Report fails FinishedBeforeStart {
   // A call goes to the first of these that can save it, since an earlier fix saves more work.
   var verdicts = rereads.find_rereads(calls, versions.find_versions(calls, ends))
   batches.find_batches(calls, rounds, edit verdicts)
-  Report { links: links.find_links(calls), findings: findings.gather_findings(verdicts), calls }
+  overlaps.find_overlaps(needs.find_ready_positions(calls, ends), rounds, edit verdicts)
+
+  Report {
+    links: links.find_links(calls),
+    findings: findings.gather_findings(verdicts, ends),
+    calls,
+  }
 }
 
 // The round trips that all of the fixes would save together.

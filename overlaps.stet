@@ -1,0 +1,36 @@
+// Finds the independent reads that could be started together.
+
+import ./findings { Advice, Verdict }
+
+// Splits the undecided reads into runs, each of which could have started with its first read.
+pub fn find_overlaps(ready: [Size], rounds: [Size], edit verdicts: [Verdict]) {
+  is_amid_batch = find_batch_spans(verdicts)
+  var first: Size? = none
+  for position in 0..verdicts.size {
+    if verdicts[position] is not :undecided { continue }
+
+    // Amid a batch, one read could need it while another supplies it. Reads in one round can't.
+    anchor = match first {
+      some(at)
+        if ready[position] <= at and (rounds[position] == rounds[at] or not is_amid_batch[at]) => at
+      else => position
+    }
+
+    first = anchor
+    verdicts[position] = :advise(Advice { fix: :overlap, anchor })
+  }
+}
+
+// Says whether each call comes after the first call of some batch, and no later than its last.
+fn find_batch_spans(verdicts: [Verdict]) -> List<Bool> {
+  var is_amid_batch = List.filled(verdicts.size, false), earliest_anchor = verdicts.size
+  for position, verdict in reverse verdicts {
+    if verdict is :advise(advice) and advice.fix is :batch {
+      earliest_anchor = min(earliest_anchor, advice.anchor)
+    }
+
+    is_amid_batch[position] = earliest_anchor < position
+  }
+
+  is_amid_batch
+}

@@ -1,0 +1,77 @@
+import roundtrips { Finding, analyze }
+import ./logs { during, get, groups, in_turn, put }
+
+test "independent reads that were made in turn could be started together" {
+  report = analyze(in_turn([get("user"), get("cart"), get("ads")]))
+  expect report.findings == [Finding { fix: :overlap, anchor: 0, calls: [0, 1, 2], saved: [1, 2] }]
+}
+
+test "reads that already run side by side aren't waste" {
+  expect analyze([during(0, 10, get("user")), during(9, 20, get("cart"))]).findings == []
+}
+
+test "two waves of reads waste one round trip, and the fix is for all of them" {
+  log = [
+    during(0, 10, get("user")),
+    during(0, 12, get("cart")),
+    during(12, 20, get("ads")),
+    during(12, 20, get("news")),
+  ]
+
+  expect analyze(log).findings
+    == [Finding { fix: :overlap, anchor: 0, calls: [0, 1, 2, 3], saved: [2] }]
+}
+
+test "a slow read doesn't hide the waiting beside it" {
+  log = [during(0, 99, get("user")), during(0, 10, get("cart")), during(10, 20, get("ads"))]
+  expect analyze(log).waste() == 1
+}
+
+test "a read isn't started with the one that supplies it" {
+  log = [get("session", "", "user:7"), get("user", "user:7"), get("cart", "user:7"), get("ads")]
+  expect groups(:overlap, in_turn(log)) == [[1, 2, 3]]
+}
+
+test "a read isn't started with one that it needs by way of a write" {
+  log = [get("user", "", "user:7"), put("carts", "user:7", "cart:1"), get("items", "cart:1")]
+  expect analyze(in_turn(log)).findings == []
+}
+
+test "a read isn't moved ahead of a write to its data" {
+  expect analyze(in_turn([get("user"), put("cart"), get("cart")])).findings == []
+  expect groups(:overlap, in_turn([put("cart"), get("cart"), get("user")])) == [[1, 2]]
+}
+
+test "waiting for a slow supplier isn't needless" {
+  log = [
+    during(0, 50, get("session", "", "user:7")),
+    during(10, 20, get("ads")),
+    during(50, 60, get("user", "user:7")),
+  ]
+
+  expect analyze(log).findings == []
+}
+
+test "a read that's in a batch or is a reread isn't counted again" {
+  log = [get("users", "user:1"), get("users", "user:2"), get("ads"), get("ads"), get("news")]
+  expect groups(:overlap, in_turn(log)) == [[2, 4]]
+  expect analyze(in_turn(log)).waste() == 3
+}
+
+test "reads aren't started together if a batch has to come between them" {
+  log = [
+    get("search", "", "user:1"),
+    get("users", "user:1", "team:1"),
+    get("teams", "team:1"),
+    get("owner", "", "user:2"),
+    get("users", "user:2"),
+  ]
+
+  report = analyze(in_turn(log))
+  expect report.findings == [Finding { fix: :batch, anchor: 1, calls: [1, 4], saved: [4] }]
+}
+
+test "reads in one round can be started together amid a batch" {
+  log = [get("users", "user:1"), get("ads"), get("news"), get("users", "user:2")]
+  expect groups(:overlap, in_turn(log)) == [[1, 2]]
+}
