@@ -9,6 +9,7 @@ import ./links
 import ./needs
 import ./overlaps
 import ./rereads
+import ./sites
 import ./versions
 
 pub type Call = call.Call
@@ -17,6 +18,8 @@ pub type FinishedBeforeStart = call.FinishedBeforeStart
 pub type Link = links.Link
 pub type Fix = findings.Fix
 pub type Finding = findings.Finding
+pub type Site = sites.Site
+pub type Saving = sites.Saving
 
 // What was found in a log. It refers to each call by its position in `calls`.
 pub type Report {
@@ -49,3 +52,19 @@ pub fn analyze(log: [Call]) -> Report fails FinishedBeforeStart {
 
 // The round trips that all of the fixes would save together.
 pub fn Report.waste(self) -> Size { @findings.sum(finding => finding.saved.size) }
+
+// Every site that made a call, and what could be saved there, with the most wasteful first.
+pub fn Report.sites(self) -> List<Site> { sites.tally_sites(@calls, @links, @findings) }
+
+// A line of totals, and then each site that has any waste.
+Report is Shown {
+  fn text(self) -> Text {
+    waste = @waste().with_noun("round trip", "round trips")
+    var text = "{@calls.size.with_noun("call", "calls")}, {waste} to save"
+    for site in @sites() {
+      if site.waste() > 0 { text.add("\n{site}") }
+    }
+
+    text
+  }
+}

@@ -259,3 +259,18 @@ test "with every fix made at once, no call waits for itself" (seed: u64) {
     expect labels.all(label => not needs.has((label, label)))
   })
 }
+
+test "each call and each saved round trip is counted at its own site" (seed: u64) {
+  on_random_reports(seed, report => {
+    sites = report.sites()
+    expect sites.sum(site => site.call_count) == report.calls.size
+    for site in sites {
+      expect site.call_count == report.calls.count(call => call.site == site.name)
+      for fix in Fix.all {
+        saved = with_fix(report, fix).flat_map(finding => finding.saved)
+        expect site.savings.filter(saving => saving.fix == fix).sum(saving => saving.round_trips)
+          == saved.count(at => report.calls[at].site == site.name)
+      }
+    }
+  })
+}
