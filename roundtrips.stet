@@ -1,8 +1,10 @@
-// Examines a log of calls to a backend for per-item fetches, repeated reads and needless waiting.
+// Examines a log of calls to a backend for per-item fetches, repeated reads and needless waiting,
+// and checks them against a call budget.
 
 pub module
 
 import ./batches
+import ./budget
 import ./call
 import ./findings
 import ./links
@@ -20,6 +22,10 @@ pub type Fix = findings.Fix
 pub type Finding = findings.Finding
 pub type Site = sites.Site
 pub type Saving = sites.Saving
+pub type Budget = budget.Budget
+pub type Measure = budget.Measure
+pub type Breach = budget.Breach
+pub type OverBudget = budget.OverBudget
 
 // What was found in a log. It refers to each call by its position in `calls`.
 pub type Report {
@@ -55,6 +61,12 @@ pub fn Report.waste(self) -> Size { @findings.sum(finding => finding.saved.size)
 
 // Every site that made a call, and what could be saved there, with the most wasteful first.
 pub fn Report.sites(self) -> List<Site> { sites.tally_sites(@calls, @links, @findings) }
+
+// Fails with every limit that the log is over, if there are any.
+pub fn Report.check(self, limits: Budget) fails OverBudget {
+  breaches = limits.breaches(@calls.size, @waste(), @sites())
+  if not breaches.is_empty() { fail OverBudget { breaches, report: "{self}" } }
+}
 
 // A line of totals, and then each site that has any waste.
 Report is Shown {

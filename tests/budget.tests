@@ -1,0 +1,52 @@
+import roundtrips { Breach, Budget, OverBudget, Report, analyze }
+import ./logs { get, in_turn, put }
+
+// It has 4 calls, of which 2 are at one site and 1 is waste.
+fn report() -> Report {
+  analyze(in_turn([
+    get("posts", "", "user:1 user:2"),
+    get("users", "user:1"),
+    get("users", "user:2"),
+    put("audit"),
+  ]))
+}
+
+fn breaches(budget: Budget) -> List<Breach> {
+  report().check(budget) catch OverBudget(e) { return e.breaches }
+  []
+}
+
+test "a log may use all of its budget" {
+  expect breaches(Budget { max_calls: 4, max_calls_per_site: 2, max_waste: 1 }) == []
+  expect breaches(Budget { max_calls: 4 }) == []
+  analyze([]).check(Budget { max_calls: 0, max_calls_per_site: 0, max_waste: 0 })
+}
+
+test "each limit is checked by itself" {
+  expect breaches(Budget { max_calls: 3 }) == [Breach { measure: :calls, count: 4, limit: 3 }]
+  expect breaches(Budget { max_calls: 4, max_waste: 0 })
+    == [Breach { measure: :waste, count: 1, limit: 0 }]
+  expect breaches(Budget { max_calls: 4, max_calls_per_site: 1 })
+    == [Breach { measure: :calls_at("users"), count: 2, limit: 1 }]
+}
+
+test "a site with no waste is held to its limit too" {
+  expect breaches(Budget { max_calls: 4, max_calls_per_site: 0 }).map(breach => breach.measure)
+    == [:calls_at("users"), :calls_at("posts"), :calls_at("audit")]
+}
+
+test "the failure names every breach, and what to fix" {
+  var text = ""
+  report().check(Budget { max_calls: 3, max_calls_per_site: 1, max_waste: 0 }) catch e {
+    text = "{e}"
+  }
+
+  expect text == """
+    over budget: 4 calls, and the limit is 3
+    over budget: 1 wasted round trip, and the limit is 0
+    over budget: 2 calls at users, and the limit is 1
+    4 calls, 1 round trip to save
+    users: 2 calls
+      batch saves 1: `get users` is called for each item from posts
+    """
+}
