@@ -1,6 +1,8 @@
 // Each call gets one verdict, and the calls that share a verdict make up a finding. That's what
 // keeps a call from being counted twice.
 
+import ./rules { counts_calls_once, is_ascending, share_no_calls }
+
 // - reuse: The calls repeat an earlier read, and could use its result.
 // - batch: The calls fetch one item each, and could be one call.
 // - overlap: The calls are independent but waited for each other, and could be started together.
@@ -24,13 +26,37 @@ pub data Finding {
 
 // Returns the findings in the order of their first calls.
 pub fn gather_findings(verdicts: [Verdict], ends: [Size]) -> List<Finding> {
+  claim every finding in result {
+    are_advised(verdicts, finding.calls, finding.fix, finding.anchor)
+  }
+
+  claim every finding in result { counts_calls_once(finding) }
+  claim share_no_calls(result)
+
   var groups = Map<Advice, List<Size>>()
   for position, verdict in verdicts {
+    invariant every advice, members in groups {
+      are_advised(verdicts, members, advice.fix, advice.anchor)
+        and is_ascending(members)
+        and every member in members { member < position }
+    }
+
     if verdict is :advise(advice) { groups.get_or_insert(advice, []).push(position) }
   }
 
   var findings = List<Finding>()
   for advice, members in groups {
+    invariant every finding in findings {
+      are_advised(verdicts, finding.calls, finding.fix, finding.anchor)
+    }
+
+    invariant every finding in findings { counts_calls_once(finding) }
+    invariant every finding in findings {
+      not _rest.has(Advice { fix: finding.fix, anchor: finding.anchor })
+    }
+
+    invariant share_no_calls(findings)
+
     saved = match advice.fix {
       :reuse => members
       :batch => members[1..]
@@ -47,8 +73,15 @@ pub fn gather_findings(verdicts: [Verdict], ends: [Size]) -> List<Finding> {
 // Finds the most calls of a group that ran one after another, and returns one call for each wait
 // between them. Calls that already ran side by side have no wait to save.
 fn find_waits(members: [Size], ends: [Size]) -> List<Size> {
+  proved require is_ascending(members)
+  claim is_ascending(result) and every position in result { members.has(position) }
+
   var waits = List<Size>(), earliest_end = ends[members[0]]
-  for position in members[1..] {
+  for index in 1..members.size {
+    invariant is_ascending(waits)
+    invariant every wait in waits { members.has(wait) and wait <= members[index - 1] }
+
+    position = members[index]
     if position >= earliest_end {
       waits.push(position)
       earliest_end = ends[position]
@@ -58,4 +91,13 @@ fn find_waits(members: [Size], ends: [Size]) -> List<Size> {
   }
 
   waits
+}
+
+pub spec fn are_advised(verdicts: [Verdict], positions: [Size], fix: Fix, anchor: Int) -> Bool {
+  every position in positions {
+    position < verdicts.size
+      and verdicts[position] is :advise(advice)
+      and advice.fix == fix
+      and advice.anchor == anchor
+  }
 }

@@ -11,6 +11,7 @@ import ./links
 import ./needs
 import ./overlaps
 import ./rereads
+import ./rules
 import ./sites
 import ./versions
 
@@ -40,6 +41,15 @@ pub type Report {
 // Examines the calls that one page, request or job made. They may be in any order, but those that
 // started at the same time are taken to have been made in the order given.
 pub fn analyze(log: [Call]) -> Report fails FinishedBeforeStart {
+  claim fails == log.any(entry => entry.finish < entry.start)
+  claim if succeeds { is_permutation(result.calls, log) }
+
+  // No call is counted toward more than one saving.
+  claim if succeeds { rules.share_no_calls(result.findings) }
+  claim if succeeds {
+    every finding in result.findings { rules.counts_calls_once(finding) }
+  }
+
   calls = call.in_start_order(log)
   ends = call.find_ends(calls)
   rounds = needs.find_rounds(calls)
