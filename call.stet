@@ -1,5 +1,7 @@
 // The record of one call to a backend, and a log of them in the order that they started.
 
+import ./rules { is_before, is_in_start_order }
+
 pub data Call {
   // Where the program made the call, such as "feed.stet:14". Waste is reported by site.
   site: Text,
@@ -37,6 +39,9 @@ FinishedBeforeStart is Shown {
 
 // Sorts a log by start time. Calls that started at the same time keep their order.
 pub fn in_start_order(calls: [Call]) -> List<Call> fails FinishedBeforeStart {
+  claim fails == calls.any(call => call.finish < call.start)
+  claim if succeeds { is_in_start_order(result) and is_permutation(result, calls) }
+
   if calls.find_where(call => call.finish < call.start) is some(position) {
     fail FinishedBeforeStart { position, site: calls[position].site }
   }
@@ -48,8 +53,18 @@ pub fn in_start_order(calls: [Call]) -> List<Call> fails FinishedBeforeStart {
 // finished, or the log's size if none did. Comparing these, and not times, keeps calls in order
 // when the clock is too coarse to tell them apart.
 pub fn find_ends(calls: [Call]) -> List<Size> {
+  proved require is_in_start_order(calls)
+  claim are_ends(calls, result)
+
   List.filled_by(calls.size, position => {
     finish = calls[position].finish
     max(position + 1, calls.partition_point(call => call.start < finish))
   })
+}
+
+pub spec fn are_ends(calls: [Call], ends: [Size]) -> Bool {
+  ends.size == calls.size and every position in 0..calls.size {
+    position < ends[position]
+      and every later in ends[position]..calls.size { is_before(calls, position, later) }
+  }
 }

@@ -101,3 +101,13 @@ pub spec fn are_advised(verdicts: [Verdict], positions: [Size], fix: Fix, anchor
       and advice.anchor == anchor
   }
 }
+
+// Whether a pass changed only undecided verdicts, and only to advise this fix.
+pub spec fn only_advised(before: [Verdict], after: [Verdict], fix: Fix) -> Bool {
+  after.size == before.size and every position in 0..before.size {
+    after[position] == before[position]
+      or (before[position] is :undecided
+        and after[position] is :advise(advice)
+        and advice.fix == fix)
+  }
+}

@@ -1,12 +1,16 @@
 // Finds the independent reads that could be started together.
 
-import ./findings { Advice, Verdict }
+import ./findings { Advice, Verdict, only_advised }
 
 // Splits the undecided reads into runs, each of which could have started with its first read.
 pub fn find_overlaps(ready: [Size], rounds: [Size], edit verdicts: [Verdict]) {
+  claim only_advised(old verdicts, verdicts, :overlap)
+
   is_amid_batch = find_batch_spans(verdicts)
   var first: Size? = none
   for position in 0..verdicts.size {
+    invariant only_advised(old verdicts, verdicts, :overlap)
+
     if verdicts[position] is not :undecided { continue }
 
     // Amid a batch, one read could need it while another supplies it. Reads in one round can't.

@@ -7,8 +7,22 @@ type Question { shape: Text, tables: List<Text>, arguments: List<Text>, version:
 
 // Gives every call its first verdict.
 pub fn find_rereads(calls: [Call], versions: [Size?]) -> List<Verdict> {
+  claim result.size == calls.size
+  claim every position, verdict in result { is_reread_verdict(calls, versions, position, verdict) }
+
   var originals = Map<Question, Size>(), verdicts = List<Verdict>()
   for position, call in calls {
+    invariant verdicts.size == position
+    invariant every at, verdict in verdicts { is_reread_verdict(calls, versions, at, verdict) }
+    invariant every asked, at in originals {
+      at < position
+        and at < versions.size
+        and versions[at] == asked.version
+        and calls[at].shape == asked.shape
+        and calls[at].tables == asked.tables
+        and calls[at].arguments == asked.arguments
+    }
+
     version = versions[position] else {
       verdicts.push(:leave_alone)
       continue
@@ -38,4 +52,21 @@ pub fn find_rereads(calls: [Call], versions: [Size?]) -> List<Verdict> {
   }
 
   verdicts
+}
+
+// Only a read with a version can be given a fix, and a reread saw the version that its original
+// did.
+pub spec fn is_reread_verdict(calls: [Call], versions: [Size?], at: Int, verdict: Verdict) -> Bool {
+  match verdict {
+    :leave_alone => true
+    :undecided => 0 <= at < versions.size and versions[at] is not none
+    :advise(advice) => advice.fix is :reuse
+      and advice.anchor < at < min(calls.size, versions.size)
+      and versions[at] is not none
+      and versions[at] == versions[advice.anchor]
+      and calls[at].shape == calls[advice.anchor].shape
+      and calls[at].tables == calls[advice.anchor].tables
+      and calls[at].arguments == calls[advice.anchor].arguments
+      and calls[at].returned_keys == calls[advice.anchor].returned_keys
+  }
 }

@@ -44,6 +44,17 @@ pub fn analyze(log: [Call]) -> Report fails FinishedBeforeStart {
   claim fails == log.any(entry => entry.finish < entry.start)
   claim if succeeds { is_permutation(result.calls, log) }
 
+  // A read is never called redundant if a write to the same data came between.
+  claim if succeeds {
+    every finding in result.findings {
+      if finding.fix is :reuse {
+        every position in finding.calls {
+          rules.is_redundant(result.calls, finding.anchor, position)
+        }
+      }
+    }
+  }
+
   // No call is counted toward more than one saving.
   claim if succeeds { rules.share_no_calls(result.findings) }
   claim if succeeds {

@@ -1,6 +1,7 @@
 // The terms that the package's claims are written in. They're never compiled, and they call none of
 // the code that they judge.
 
+import ./call { Call }
 import ./findings { Finding }
 
 pub spec fn is_ascending(positions: [Size]) -> Bool {
@@ -21,5 +22,46 @@ pub spec fn share_no_calls(findings: [Finding]) -> Bool {
     every j in 0..i {
       every position in findings[i].calls { not findings[j].calls.has(position) }
     }
+  }
+}
+
+pub spec fn share_data(a: [Text], b: [Text]) -> Bool {
+  a.size == 0 or b.size == 0 or any name in a { b.has(name) }
+}
+
+pub spec fn writes_data_of(write: Call, other: Call) -> Bool {
+  write.access is :write and share_data(write.tables, other.tables)
+}
+
+// Whether one call was over before another began.
+pub spec fn is_before(calls: [Call], a: Int, b: Int) -> Bool {
+  0 <= a < b < calls.size and calls[a].finish <= calls[b].start
+}
+
+pub spec fn are_identical_reads(a: Call, b: Call) -> Bool {
+  a.access is :read
+    and b.access is :read
+    and a.shape == b.shape
+    and a.tables == b.tables
+    and a.arguments == b.arguments
+    and a.returned_keys == b.returned_keys
+}
+
+// A read is redundant if it repeats an earlier one, and every write to its data was over before
+// both of them began, or began after both were over.
+pub spec fn is_redundant(calls: [Call], original: Int, repeat: Int) -> Bool {
+  0 <= original < repeat < calls.size
+    and are_identical_reads(calls[original], calls[repeat])
+    and every write in 0..calls.size {
+      if writes_data_of(calls[write], calls[repeat]) {
+        (is_before(calls, write, original) and is_before(calls, write, repeat))
+          or (is_before(calls, original, write) and is_before(calls, repeat, write))
+      }
+    }
+}
+
+pub spec fn is_in_start_order(calls: [Call]) -> Bool {
+  every i in 0..calls.size {
+    every j in 0..i { calls[j].start <= calls[i].start }
   }
 }

@@ -1,15 +1,24 @@
 // Works out which reads saw the same data.
 
-import ./call { Call }
+import ./call { Call, are_ends }
 import ./peaks { Peaks }
+import ./rules { writes_data_of }
 
 // Returns the version of the data that each read saw, which is the position by which all earlier
 // writes to its tables had ended. A write has no version, and nor has a read that ran at the same
 // time as a write to its tables, since the log can't say whether it saw that write.
 pub fn find_versions(calls: [Call], ends: [Size]) -> List<Size?> {
+  proved require are_ends(calls, ends)
+  claim are_versions(calls, ends, result, calls.size)
+
   next_writes = find_next_writes(calls)
   var write_ends = Peaks.new(), versions = List<Size?>()
   for position, call in calls {
+    invariant are_versions(calls, ends, versions, position)
+    invariant every write in 0..position {
+      if calls[write].access is :write { write_ends.covers(calls[write].tables, ends[write]) }
+    }
+
     version = write_ends.highest(call.tables)
     is_undisturbed = version <= position and ends[position] <= next_writes[position]
     versions.push(if call.access is :read and is_undisturbed { version } else { none })
@@ -21,12 +30,46 @@ pub fn find_versions(calls: [Call], ends: [Size]) -> List<Size?> {
 
 // For each call, returns the position of the next write to its tables, or the log's size.
 fn find_next_writes(calls: [Call]) -> List<Size> {
+  claim result.size == calls.size
+  claim every read in 0..calls.size { has_no_write_until(calls, read, result[read]) }
+
   // The nearest write is the one that's farthest from the end of the log.
   var distances = Peaks.new(), next_writes = List<Size>.filled(calls.size, 0)
   for position, call in reverse calls {
+    invariant next_writes.size == calls.size
+    invariant every read in position..calls.size {
+      has_no_write_until(calls, read, next_writes[read])
+    }
+
+    invariant every write in position..calls.size {
+      if calls[write].access is :write { distances.covers(calls[write].tables, calls.size - write) }
+    }
+
     next_writes[position] = calls.size - distances.highest(call.tables)
     if call.access is :write { distances.note(call.tables, calls.size - position) }
   }
 
   next_writes
+}
+
+spec fn has_no_write_until(calls: [Call], read: Int, limit: Int) -> Bool {
+  0 <= read < calls.size and every write in read + 1..calls.size {
+    if writes_data_of(calls[write], calls[read]) { limit <= write }
+  }
+}
+
+// Whether these are the versions of the first `count` calls.
+pub spec fn are_versions(calls: [Call], ends: [Size], versions: [Size?], count: Int) -> Bool {
+  versions.size == count
+    and count <= calls.size
+    and ends.size == calls.size
+    and every read in 0..count {
+      if versions[read] is some(version) {
+        calls[read].access is :read and version <= read and every write in 0..calls.size {
+          if writes_data_of(calls[write], calls[read]) {
+            if write < read { ends[write] <= version } else { ends[read] <= write }
+          }
+        }
+      }
+    }
 }
