@@ -8,11 +8,17 @@ type Kind { site: Text, shape: Text, tables: List<Text>, round: Size }
 
 pub fn find_batches(calls: [Call], rounds: [Size], edit verdicts: [Verdict]) {
   claim only_advised(old verdicts, verdicts, :batch)
+  claim share_rounds(old verdicts, verdicts, rounds)
 
   var firsts = Map<Kind, Size>()
   for position, call in calls {
     invariant only_advised(old verdicts, verdicts, :batch)
-    invariant every _, at in firsts { at < verdicts.size and (old verdicts)[at] is :undecided }
+    invariant share_rounds(old verdicts, verdicts, rounds)
+    invariant every seen, at in firsts {
+      at < min(verdicts.size, rounds.size)
+        and (old verdicts)[at] is :undecided
+        and rounds[at] == seen.round
+    }
 
     if verdicts[position] is not :undecided { continue }
 
@@ -24,5 +30,14 @@ pub fn find_batches(calls: [Call], rounds: [Size], edit verdicts: [Verdict]) {
 
     verdicts[first] = :advise(Advice { fix: :batch, anchor: first })
     verdicts[position] = :advise(Advice { fix: :batch, anchor: first })
+  }
+}
+
+// Whether each call that was put in a batch is in the round of that batch's first call.
+pub spec fn share_rounds(before: [Verdict], after: [Verdict], rounds: [Size]) -> Bool {
+  after.size == before.size and every at in 0..after.size {
+    if before[at] is :undecided and after[at] is :advise(advice) {
+      max(at, advice.anchor) < rounds.size and rounds[at] == rounds[advice.anchor]
+    }
   }
 }

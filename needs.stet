@@ -3,8 +3,9 @@
 //
 // There can be a need between every pair of calls, so they're never listed.
 
-import ./call { Call }
+import ./call { Call, are_ends }
 import ./peaks { Peaks }
+import ./rules { depends_on, needs_directly }
 
 // Keeps a number for each call so far, to find the highest among those that a new call needs.
 type Needs { by_key: Map<Text, Size>, reads: Peaks, writes: Peaks }
@@ -14,12 +15,27 @@ fn Needs.new() -> Needs {
 }
 
 fn Needs.note(edit self, call: Call, number: Size) {
+  claim @covers(call, number)
+  claim every other: Call {
+    every n: Size {
+      if (old self).covers(other, n) { @covers(other, n) }
+    }
+  }
+
   match call.access {
     :read => @reads.note(call.tables, number)
     :write => @writes.note(call.tables, number)
   }
 
-  for key in call.returned_keys {
+  for at, key in call.returned_keys {
+    invariant every known, peak in (old self).by_key {
+      @by_key.get(known) is some(now) and peak <= now
+    }
+
+    invariant every done in call.returned_keys[..at] {
+      @by_key.get(done) is some(now) and number <= now
+    }
+
     edit peak = @by_key.get_or_insert(key, 0)
     peak = max(peak, number)
   }
@@ -27,9 +43,21 @@ fn Needs.note(edit self, call: Call, number: Size) {
 
 // Returns 0 if the call needs nothing.
 fn Needs.highest(self, call: Call) -> Size {
+  claim every other: Call {
+    every n: Size {
+      if @covers(other, n) and needs_directly(call, other) { n <= result }
+    }
+  }
+
   var highest = @writes.highest(call.tables)
   if call.access is :write { highest = max(highest, @reads.highest(call.tables)) }
-  for key in call.arguments {
+  spec by_data = highest
+  for at, key in call.arguments {
+    invariant by_data <= highest
+    invariant every done in call.arguments[..at] {
+      if @by_key.get(done) is some(peak) { peak <= highest }
+    }
+
     if @by_key.get(key) is some(peak) { highest = max(highest, peak) }
   }
 
@@ -39,8 +67,13 @@ fn Needs.highest(self, call: Call) -> Size {
 // Puts each call in the round after the last of those that it needs. So calls in one round can't
 // need each other, even by way of other calls.
 pub fn find_rounds(calls: [Call]) -> List<Size> {
+  claim result.size == calls.size and are_rounds(calls, result)
+
   var earlier = Needs.new(), rounds = List<Size>()
-  for call in calls {
+  for position, call in calls {
+    invariant rounds.size == position and are_rounds(calls, rounds)
+    invariant every at in 0..position { earlier.covers(calls[at], rounds[at]) }
+
     round = earlier.highest(call) + 1
     rounds.push(round)
     earlier.note(call, round)
@@ -52,11 +85,57 @@ pub fn find_rounds(calls: [Call]) -> List<Size> {
 // For each call, returns the position by which everything that it needs had ended. It could have
 // been started along with any call from there on.
 pub fn find_ready_positions(calls: [Call], ends: [Size]) -> List<Size> {
+  proved require are_ends(calls, ends)
+  claim result.size == calls.size and are_ready_positions(calls, result)
+
   var earlier = Needs.new(), ready = List<Size>()
   for position, call in calls {
+    invariant ready.size == position and are_ready_positions(calls, ready)
+    invariant every at in 0..position { earlier.covers(calls[at], ends[at]) }
+
     ready.push(earlier.highest(call))
     earlier.note(call, ends[position])
   }
 
   ready
+}
+
+// Whether at least this number has been noted for all that a call touched and returned.
+spec fn Needs.covers(self, call: Call, number: Int) -> Bool {
+  (if call.access is :read {
+    @reads.covers(call.tables, number)
+  } else {
+    @writes.covers(call.tables, number)
+  }) and every key in call.returned_keys { @by_key.get(key) is some(peak) and number <= peak }
+}
+
+pub spec fn are_rounds(calls: [Call], rounds: [Size]) -> Bool {
+  rounds.size <= calls.size and every later in 0..rounds.size {
+    every earlier in 0..later {
+      if needs_directly(calls[later], calls[earlier]) { rounds[earlier] < rounds[later] }
+    }
+  }
+}
+
+pub spec fn are_ready_positions(calls: [Call], ready: [Size]) -> Bool {
+  ready.size <= calls.size and every later in 0..ready.size {
+    every earlier in 0..later {
+      if needs_directly(calls[later], calls[earlier]) { earlier < ready[later] }
+    }
+  }
+}
+
+// Rounds rise along each direct need, so they rise along any chain of needs.
+pub proof fn rounds_rise(calls: [Call], rounds: [Size], later: Int, earlier: Int) {
+  require rounds.size == calls.size, are_rounds(calls, rounds)
+  decreases max(later, 0)
+  claim if depends_on(calls, later, earlier) { rounds[earlier] < rounds[later] }
+
+  if 0 <= earlier < later < calls.size {
+    prove every via in earlier..later {
+      if depends_on(calls, via, earlier) { rounds[earlier] < rounds[via] }
+    } by {
+      rounds_rise(calls, rounds, via, earlier)
+    }
+  }
 }

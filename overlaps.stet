@@ -5,11 +5,14 @@ import ./findings { Advice, Verdict, only_advised }
 // Splits the undecided reads into runs, each of which could have started with its first read.
 pub fn find_overlaps(ready: [Size], rounds: [Size], edit verdicts: [Verdict]) {
   claim only_advised(old verdicts, verdicts, :overlap)
+  claim were_ready(old verdicts, verdicts, ready)
 
   is_amid_batch = find_batch_spans(verdicts)
   var first: Size? = none
   for position in 0..verdicts.size {
     invariant only_advised(old verdicts, verdicts, :overlap)
+    invariant were_ready(old verdicts, verdicts, ready)
+    invariant if first is some(at) { at < position }
 
     if verdicts[position] is not :undecided { continue }
 
@@ -37,4 +40,13 @@ fn find_batch_spans(verdicts: [Verdict]) -> List<Bool> {
   }
 
   is_amid_batch
+}
+
+// Whether each call that was put in a run was ready when that run's first call started.
+pub spec fn were_ready(before: [Verdict], after: [Verdict], ready: [Size]) -> Bool {
+  after.size == before.size and every at in 0..after.size {
+    if before[at] is :undecided and after[at] is :advise(advice) {
+      advice.anchor == at or (advice.anchor < at < ready.size and ready[at] <= advice.anchor)
+    }
+  }
 }

@@ -55,6 +55,22 @@ pub fn analyze(log: [Call]) -> Report fails FinishedBeforeStart {
     }
   }
 
+  // Calls are never suggested for one batch, or to start together, when one needs another.
+  claim if succeeds {
+    every finding in result.findings {
+      if finding.fix is :batch | :overlap { rules.are_independent(result.calls, finding.calls) }
+    }
+  }
+
+  // Only reads are ever called waste.
+  claim if succeeds {
+    every finding in result.findings {
+      every position in finding.calls {
+        position < result.calls.size and result.calls[position].access is :read
+      }
+    }
+  }
+
   // No call is counted toward more than one saving.
   claim if succeeds { rules.share_no_calls(result.findings) }
   claim if succeeds {
@@ -64,6 +80,13 @@ pub fn analyze(log: [Call]) -> Report fails FinishedBeforeStart {
   calls = call.in_start_order(log)
   ends = call.find_ends(calls)
   rounds = needs.find_rounds(calls)
+  prove every later in 0..calls.size {
+    every earlier in 0..later {
+      if rules.depends_on(calls, later, earlier) { rounds[earlier] < rounds[later] }
+    }
+  } by {
+    needs.rounds_rise(calls, rounds, later, earlier)
+  }
 
   // A call goes to the first of these that can save it, since an earlier fix saves more work.
   var verdicts = rereads.find_rereads(calls, versions.find_versions(calls, ends))

@@ -65,3 +65,26 @@ pub spec fn is_in_start_order(calls: [Call]) -> Bool {
     every j in 0..i { calls[j].start <= calls[i].start }
   }
 }
+
+// A call may have taken an argument from an earlier result, and it can't be reordered with an
+// earlier call to the same data if either one writes.
+pub spec fn needs_directly(later: Call, earlier: Call) -> Bool {
+  (any key in later.arguments { earlier.returned_keys.has(key) })
+    or writes_data_of(earlier, later)
+    or writes_data_of(later, earlier)
+}
+
+// Whether one call needs another, directly or by way of any number of other calls.
+pub spec fn depends_on(calls: [Call], later: Int, earlier: Int) -> Bool {
+  decreases max(later, 0)
+
+  0 <= earlier < later < calls.size and any via in earlier..later {
+    needs_directly(calls[later], calls[via]) and (via == earlier or depends_on(calls, via, earlier))
+  }
+}
+
+pub spec fn are_independent(calls: [Call], positions: [Size]) -> Bool {
+  every a in positions {
+    every b in positions { not depends_on(calls, a, b) }
+  }
+}
