@@ -19,6 +19,8 @@ pub data Breach { measure: Measure, count: Size, limit: Size }
 pub data OverBudget { breaches: List<Breach>, report: Text }
 
 pub fn Budget.breaches(self, call_count: Size, waste: Size, sites: [Site]) -> List<Breach> {
+  claim result.is_empty() == @allows(call_count, waste, sites)
+
   var breaches = List<Breach>()
   if call_count > @max_calls {
     breaches.push(Breach { measure: :calls, count: call_count, limit: @max_calls })
@@ -28,13 +30,23 @@ pub fn Budget.breaches(self, call_count: Size, waste: Size, sites: [Site]) -> Li
     breaches.push(Breach { measure: :waste, count: waste, limit })
   }
 
-  for site in sites {
+  for at, site in sites {
+    invariant breaches.is_empty() == @allows(call_count, waste, sites[..at])
+
     if @max_calls_per_site is some(limit) and site.call_count > limit {
       breaches.push(Breach { measure: :calls_at(site.name), count: site.call_count, limit })
     }
   }
 
   breaches
+}
+
+pub spec fn Budget.allows(self, call_count: Int, waste: Int, sites: [Site]) -> Bool {
+  call_count <= @max_calls
+    and (if @max_waste is some(limit) { waste <= limit })
+    and (if @max_calls_per_site is some(limit) {
+      every site in sites { site.call_count <= limit }
+    })
 }
 
 Breach is Shown {

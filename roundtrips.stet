@@ -108,6 +108,9 @@ pub fn Report.sites(self) -> List<Site> { sites.tally_sites(@calls, @links, @fin
 
 // Fails with every limit that the log is over, if there are any.
 pub fn Report.check(self, limits: Budget) fails OverBudget {
+  claim succeeds
+    == limits.allows(@calls.size, @findings.sum(finding => finding.saved.size), @sites())
+
   breaches = limits.breaches(@calls.size, @waste(), @sites())
   if not breaches.is_empty() { fail OverBudget { breaches, report: "{self}" } }
 }
