@@ -67,16 +67,29 @@ fn Needs.highest(self, call: Call) -> Size {
 // Puts each call in the round after the last of those that it needs. So calls in one round can't
 // need each other, even by way of other calls.
 pub fn find_rounds(calls: [Call]) -> List<Size> {
-  claim result.size == calls.size and are_rounds(calls, result)
+  claim result.size == calls.size
+  claim every later in 0..calls.size {
+    every earlier in 0..later {
+      if depends_on(calls, later, earlier) { result[earlier] < result[later] }
+    }
+  }
 
-  var earlier = Needs.new(), rounds = List<Size>()
+  var so_far = Needs.new(), rounds = List<Size>()
   for position, call in calls {
     invariant rounds.size == position and are_rounds(calls, rounds)
-    invariant every at in 0..position { earlier.covers(calls[at], rounds[at]) }
+    invariant every at in 0..position { so_far.covers(calls[at], rounds[at]) }
 
-    round = earlier.highest(call) + 1
+    round = so_far.highest(call) + 1
     rounds.push(round)
-    earlier.note(call, round)
+    so_far.note(call, round)
+  }
+
+  prove every later in 0..calls.size {
+    every earlier in 0..later {
+      if depends_on(calls, later, earlier) { rounds[earlier] < rounds[later] }
+    }
+  } by {
+    rounds_rise(calls, rounds, later, earlier)
   }
 
   rounds
@@ -88,13 +101,13 @@ pub fn find_ready_positions(calls: [Call], ends: [Size]) -> List<Size> {
   proved require are_ends(calls, ends)
   claim result.size == calls.size and are_ready_positions(calls, result)
 
-  var earlier = Needs.new(), ready = List<Size>()
+  var so_far = Needs.new(), ready = List<Size>()
   for position, call in calls {
     invariant ready.size == position and are_ready_positions(calls, ready)
-    invariant every at in 0..position { earlier.covers(calls[at], ends[at]) }
+    invariant every at in 0..position { so_far.covers(calls[at], ends[at]) }
 
-    ready.push(earlier.highest(call))
-    earlier.note(call, ends[position])
+    ready.push(so_far.highest(call))
+    so_far.note(call, ends[position])
   }
 
   ready
@@ -109,7 +122,7 @@ spec fn Needs.covers(self, call: Call, number: Int) -> Bool {
   }) and every key in call.returned_keys { @by_key.get(key) is some(peak) and number <= peak }
 }
 
-pub spec fn are_rounds(calls: [Call], rounds: [Size]) -> Bool {
+spec fn are_rounds(calls: [Call], rounds: [Size]) -> Bool {
   rounds.size <= calls.size and every later in 0..rounds.size {
     every earlier in 0..later {
       if needs_directly(calls[later], calls[earlier]) { rounds[earlier] < rounds[later] }
@@ -126,7 +139,7 @@ pub spec fn are_ready_positions(calls: [Call], ready: [Size]) -> Bool {
 }
 
 // Rounds rise along each direct need, so they rise along any chain of needs.
-pub proof fn rounds_rise(calls: [Call], rounds: [Size], later: Int, earlier: Int) {
+proof fn rounds_rise(calls: [Call], rounds: [Size], later: Int, earlier: Int) {
   require rounds.size == calls.size, are_rounds(calls, rounds)
   decreases max(later, 0)
   claim if depends_on(calls, later, earlier) { rounds[earlier] < rounds[later] }

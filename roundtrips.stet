@@ -80,13 +80,6 @@ pub fn analyze(log: [Call]) -> Report fails FinishedBeforeStart {
   calls = call.in_start_order(log)
   ends = call.find_ends(calls)
   rounds = needs.find_rounds(calls)
-  prove every later in 0..calls.size {
-    every earlier in 0..later {
-      if rules.depends_on(calls, later, earlier) { rounds[earlier] < rounds[later] }
-    }
-  } by {
-    needs.rounds_rise(calls, rounds, later, earlier)
-  }
 
   // A call goes to the first of these that can save it, since an earlier fix saves more work.
   var verdicts = rereads.find_rereads(calls, versions.find_versions(calls, ends))
