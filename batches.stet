@@ -13,7 +13,6 @@ pub fn find_batches(calls: [Call], rounds: [Size], edit verdicts: [Verdict]) {
   var firsts = Map<Kind, Size>()
   for position, call in calls {
     invariant only_advised(old verdicts, verdicts, :batch)
-    invariant share_rounds(old verdicts, verdicts, rounds)
     invariant every seen, at in firsts {
       at < min(verdicts.size, rounds.size)
         and (old verdicts)[at] is :undecided

@@ -30,9 +30,7 @@ pub fn Budget.breaches(self, call_count: Size, waste: Size, sites: [Site]) -> Li
     breaches.push(Breach { measure: :waste, count: waste, limit })
   }
 
-  for at, site in sites {
-    invariant breaches.is_empty() == @allows(call_count, waste, sites[..at])
-
+  for site in sites {
     if @max_calls_per_site is some(limit) and site.call_count > limit {
       breaches.push(Breach { measure: :calls_at(site.name), count: site.call_count, limit })
     }

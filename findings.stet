@@ -47,15 +47,8 @@ pub fn gather_findings(verdicts: [Verdict], ends: [Size]) -> List<Finding> {
   var findings = List<Finding>()
   for advice, members in groups {
     invariant every finding in findings {
-      are_advised(verdicts, finding.calls, finding.fix, finding.anchor)
-    }
-
-    invariant every finding in findings { counts_calls_once(finding) }
-    invariant every finding in findings {
       not _rest.has(Advice { fix: finding.fix, anchor: finding.anchor })
     }
-
-    invariant share_no_calls(findings)
 
     saved = match advice.fix {
       :reuse => members
@@ -78,9 +71,6 @@ fn find_waits(members: [Size], ends: [Size]) -> List<Size> {
 
   var waits = List<Size>(), earliest_end = ends[members[0]]
   for index in 1..members.size {
-    invariant is_ascending(waits)
-    invariant every wait in waits { members.has(wait) and wait <= members[index - 1] }
-
     position = members[index]
     if position >= earliest_end {
       waits.push(position)

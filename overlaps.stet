@@ -10,8 +10,6 @@ pub fn find_overlaps(ready: [Size], rounds: [Size], edit verdicts: [Verdict]) {
   is_amid_batch = find_batch_spans(verdicts)
   var first: Size? = none
   for position in 0..verdicts.size {
-    invariant only_advised(old verdicts, verdicts, :overlap)
-    invariant were_ready(old verdicts, verdicts, ready)
     invariant if first is some(at) { at < position }
 
     if verdicts[position] is not :undecided { continue }

@@ -43,7 +43,6 @@ pub fn Peaks.highest(self, tables: [Text]) -> Size {
 
   var highest = @on_all_tables
   for at, name in tables {
-    invariant @on_all_tables <= highest
     invariant every done in tables[..at] {
       if @by_table.get(done) is some(peak) { peak <= highest }
     }

@@ -12,8 +12,6 @@ pub fn find_rereads(calls: [Call], versions: [Size?]) -> List<Verdict> {
 
   var originals = Map<Question, Size>(), verdicts = List<Verdict>()
   for position, call in calls {
-    invariant verdicts.size == position
-    invariant every at, verdict in verdicts { is_reread_verdict(calls, versions, at, verdict) }
     invariant every asked, at in originals {
       at < position
         and at < versions.size

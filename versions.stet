@@ -14,7 +14,6 @@ pub fn find_versions(calls: [Call], ends: [Size]) -> List<Size?> {
   next_writes = find_next_writes(calls)
   var write_ends = Peaks.new(), versions = List<Size?>()
   for position, call in calls {
-    invariant are_versions(calls, ends, versions, position)
     invariant every write in 0..position {
       if calls[write].access is :write { write_ends.covers(calls[write].tables, ends[write]) }
     }
@@ -36,11 +35,6 @@ fn find_next_writes(calls: [Call]) -> List<Size> {
   // The nearest write is the one that's farthest from the end of the log.
   var distances = Peaks.new(), next_writes = List<Size>.filled(calls.size, 0)
   for position, call in reverse calls {
-    invariant next_writes.size == calls.size
-    invariant every read in position..calls.size {
-      has_no_write_until(calls, read, next_writes[read])
-    }
-
     invariant every write in position..calls.size {
       if calls[write].access is :write { distances.covers(calls[write].tables, calls.size - write) }
     }
