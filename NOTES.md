@@ -12,3 +12,14 @@
 3. No call is counted toward more than one saving.
 4. All of a report's fixes can be made together, so its savings add up.
 5. A log passes its budget exactly when it's within every limit.
+
+## Other rules
+- Calls that started at the same time are taken to have been made in the log's order.
+- A call can supply another before it finishes, as a streamed result does.
+- An argument is linked to the first call that returned it, though every call that did counts as a need.
+- Identical reads that run at the same time count as a reread, since they could share one call.
+- A read that's repeated with no write between but returns other keys, or the same keys in another order, gets no fix. Nor does a read that overlaps a write to its tables.
+- A call goes to the first fix that can take it, in the order reuse, batch, overlap. So making the fixes can bring more to light, such as a batch that could overlap another read.
+- Reads share a batch only if their longest chains of needs are equally long, so a tree is batched a level at a time. A batch never reaches across a write to its tables.
+- Between a batch's first and last calls, reads are overlapped only if their chains are equally long too.
+- An overlap's saving is counted at the site of each call that waited.

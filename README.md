@@ -1,3 +1,94 @@
 # roundtrips
 
-Examines a log of calls to a backend for per-item fetches, repeated reads and needless waiting, and checks them against a call budget.
+A page that loads fifty rows and then makes one query for each works fine until the data grows. This Stet package takes a test's log of calls to a backend, finds per-item fetches, repeated reads and needless waiting, and checks the log against a call budget. It uses no ports, so it needs no grants.
+
+Add it with `stet add PATH/TO/roundtrips local/roundtrips`.
+
+```stet
+import local/roundtrips { Budget, Call, OverBudget, analyze }
+
+fn select(site: Str, table_name: Str, arguments: [Text], keys: [Text], start: Duration) -> Call {
+  Call {
+    site,
+    shape: "SELECT * FROM {table_name}",
+    access: :read,
+    tables: [table_name],
+    arguments,
+    returned_keys: keys,
+    start,
+    finish: start + 5ms,
+  }
+}
+
+fn main() -> u8 {
+  report = analyze([
+    select("feed:10", "posts", [], ["user:1", "user:2"], 0ms),
+    select("feed:11", "banners", [], [], 5ms),
+    select("feed:14", "users", ["user:1"], [], 10ms),
+    select("feed:14", "users", ["user:2"], [], 15ms),
+    select("feed:14", "users", ["user:1"], [], 20ms),
+  ])
+
+  // In a test, leave out the catch, and the test fails with the same details.
+  report.check(Budget { max_calls: 3 }) catch OverBudget(e) {
+    Console.print("{e}")
+    return 1
+  }
+
+  0
+}
+```
+```text
+over budget: 5 calls, and the limit is 3
+5 calls, 3 round trips to save
+feed:14: 3 calls
+  batch saves 1: `SELECT * FROM users` is called for each item from feed:10
+  reuse saves 1: `SELECT * FROM users` repeats a read made at feed:14
+feed:11: 1 call
+  overlap saves 1: `SELECT * FROM banners` could start together with feed:10
+```
+
+[demo/main.stet](demo/main.stet) records a real run, including concurrent tasks, before and after the fixes. Run it with `stet run demo/main.stet`.
+
+## Recording calls
+Wrap your backend's client, and make a `Call` for each call of one page, request or job. The advice is only as good as the log:
+- **Name a key's kind,** as in `"user:7"`, and spell it the same way in arguments and results. With bare numbers, user 7 looks like post 7, and savings are missed. Keys and table names are compared exactly.
+- **Return every value that a later call may pass,** such as foreign keys and cursors. If a call has to follow another for some other reason, such as a permission check, put a made-up key in the first one's `returned_keys` and the second one's `arguments`.
+- **Use `call.without_echoes()` if rows repeat what was passed,** such as a tenant's id. Otherwise each call seems to need the one before.
+- **List every table that a call touches,** including those behind views and triggers. A call that lists none may touch any.
+- **Record as a `:write` whatever mustn't be moved or skipped,** such as a commit, a lock, a sequence's next value or a poll.
+- **Give a fake backend some delay.** Calls that take no time look as if they waited for each other.
+
+## What it finds
+| Fix | The calls | Round trips saved |
+|-|-|-|
+| `:reuse` | Reads that match an earlier one in shape, tables, arguments and returned keys, with no write to those tables between | One for each |
+| `:batch` | Independent reads from one site, with the same shape and tables | All but one |
+| `:overlap` | Other independent reads that were made one after another | One for each wait, though the backend gets as many calls |
+
+`analyze(log)` returns a `Report`, which prints as above. It fails with `FinishedBeforeStart` if a call's times are backward.
+
+| In a report | What it is |
+|-|-|
+| `calls` | The log in order of start time. The rest refer to calls by their positions here |
+| `links` | For each call, the earlier results that supplied its arguments |
+| `findings` | Each fix, with its `calls` and those that are `saved` |
+| `sites()` | Each site's calls and savings, with the most wasteful first |
+| `waste()` | The round trips that all of the fixes would save |
+| `check(budget)` | Fails with `OverBudget`, whose text names each breach and what to fix |
+
+A `Budget` has `max_calls`, and may have `max_calls_per_site` and `max_waste`. Set a limit on calls that's close to what you expect, since that catches a per-item fetch even where the log is too vague to suggest a fix.
+
+A million calls take one to four seconds.
+
+## What's proved
+These hold for every report. The claims are in [roundtrips.stet](roundtrips.stet), and their terms are in [rules.stet](rules.stet).
+- A read is only called redundant if it's identical to an earlier one, and no write to its tables came between them or overlapped either.
+- No call in a batch or an overlap needs another in it, directly or by way of other calls. A call needs an earlier one that returned one of its arguments, or that touched its tables if either is a write.
+- No call is in two findings, or is counted twice in one.
+- Only reads are called waste.
+- The report has exactly the calls that it was given, and a log is refused only if a call finished before it started.
+- `check` passes exactly when the calls, the waste and each site's count are within their limits. Counting the calls at each site is only tested.
+
+## What's only tested
+A report with no findings would satisfy the first four of those. That the waste is found, that each fix saves what it says, that all of the fixes can be made together, the links and the totals by site are tested by examples, and against a plain model on random logs. The report's text is tested by examples, and a script runs logs of 200,000 calls.
