@@ -1,0 +1,88 @@
+// Slow, plain versions of the rules. They work from the calls' times and compare every pair, and
+// share no code with the package.
+
+import roundtrips { Call, Finding, Fix, Report }
+
+pub fn is_before(calls: [Call], a: Int, b: Int) -> Bool {
+  a < b and calls[a].finish <= calls[b].start
+}
+
+pub fn writes_data_of(write: Call, other: Call) -> Bool {
+  write.access is :write
+    and (write.tables == [] or other.tables == [] or write.tables.any(t => other.tables.has(t)))
+}
+
+pub fn needs_directly(calls: [Call], later: Int, earlier: Int) -> Bool {
+  (a, b) = (calls[earlier], calls[later])
+  earlier < later
+    and (b.arguments.any(key => a.returned_keys.has(key))
+      or writes_data_of(a, b)
+      or writes_data_of(b, a))
+}
+
+pub fn positions(size: Int) -> List<Int> { List.filled_by(size, i => i) }
+
+// Says which calls need which, by any route, once the calls that share a label are made as one.
+pub fn all_needs(calls: [Call], labels: [Int]) -> List<List<Bool>> {
+  var needs = List.filled(calls.size, List.filled(calls.size, false))
+  for a in 0..calls.size {
+    for b in 0..a {
+      if needs_directly(calls, a, b) { needs[labels[a]][labels[b]] = true }
+    }
+  }
+
+  for via in 0..calls.size {
+    for a in 0..calls.size {
+      if not needs[a][via] { continue }
+      for b in 0..calls.size {
+        if needs[via][b] { needs[a][b] = true }
+      }
+    }
+  }
+
+  needs
+}
+
+// Whether two calls are reads, and every write to their data was before both or after both.
+pub fn saw_same_data(calls: [Call], a: Int, b: Int) -> Bool {
+  calls[a].access is :read and calls[b].access is :read and positions(calls.size).all(w => {
+    not writes_data_of(calls[w], calls[a])
+      or (is_before(calls, w, a) and is_before(calls, w, b))
+      or (is_before(calls, a, w) and is_before(calls, b, w))
+  })
+}
+
+// The latest earlier read that asked the same thing of the same data.
+pub fn last_asked(calls: [Call], at: Int) -> Int? {
+  positions(at).find_last_where(i => {
+    (a, b) = (calls[i], calls[at])
+    a.shape == b.shape
+      and a.tables == b.tables
+      and a.arguments == b.arguments
+      and saw_same_data(calls, i, at)
+  })
+}
+
+pub fn longest_chains(calls: [Call]) -> List<Int> {
+  var chains = List<Int>()
+  for at in 0..calls.size {
+    needed = positions(at).filter(i => needs_directly(calls, at, i))
+    chains.push(needed.map(i => chains[i] + 1).max() else 0)
+  }
+
+  chains
+}
+
+pub fn most_in_turn(calls: [Call], members: [Size]) -> Int {
+  var lengths = List<Int>()
+  for index, member in members {
+    earlier = positions(index).filter(i => is_before(calls, members[i], member))
+    lengths.push(1 + (earlier.map(i => lengths[i]).max() else 0))
+  }
+
+  lengths.max() else 0
+}
+
+pub fn with_fix(report: Report, fix: Fix) -> List<Finding> {
+  report.findings.filter(f => f.fix == fix)
+}

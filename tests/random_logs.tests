@@ -1,0 +1,84 @@
+// Makes random logs for the tests that check a rule on many reports.
+
+import random
+import roundtrips { Call, Report, analyze }
+
+fn some_of(edit rng: random.Rng, names: [Text], most: Int) -> List<Text> {
+  List.filled_by(rng.below(most + 1), _ => names[rng.below(names.size)])
+}
+
+// It has few names and coarse times, so that clashes and ties are common.
+fn short_log(edit rng: random.Rng) -> List<Call> {
+  keys = List.filled_by(2 + rng.below(10), n => "key:{n}")
+  tables: List<List<Text>> = [["a"], ["b"], ["a", "b"], ["c"], []]
+  is_concurrent = rng.below(2) == 0
+  var log = List<Call>(), now = 0ms
+  for _ in 0..rng.below(16) {
+    shape = rng.below(tables.size)
+    call = if log.size > 0 and rng.below(5) == 0 {
+      log[rng.below(log.size)]
+    } else {
+      Call {
+        site: "site {rng.below(2)}",
+        shape: "shape {shape}",
+        access: if rng.below(7) == 0 { :write } else { :read },
+        tables: tables[shape],
+        arguments: some_of(edit rng, keys, 2),
+        returned_keys: some_of(edit rng, keys, 2),
+        start: 0ms,
+        finish: 0ms,
+      }
+    }
+
+    start = if is_concurrent { rng.below(12) * 1ms } else { now }
+    now = start + rng.below(4) * 1ms
+    log.push(Call { ..call, start, finish: now })
+  }
+
+  log
+}
+
+// It's more like a real page: most keys are new, and most arguments come from earlier results. So
+// it has long chains of needs, and many fixes that interleave. How busy it is varies by log.
+fn long_log(edit rng: random.Rng) -> List<Call> {
+  tables: List<List<Text>> = [["a"], ["b"], ["c"], ["d"], ["a", "b"], ["b", "a"], []]
+  site_count = 1 + rng.below(12)
+  write_odds = 3 + rng.below(40)
+  is_concurrent = rng.below(2) == 0
+  var log = List<Call>(), keys: List<Text> = ["given"], start = 0ms, finish = 0ms
+  for position in 0..16 + rng.below(65) {
+    start = if is_concurrent { start + rng.below(3) * 1ms } else { finish }
+    finish = start + rng.below(if rng.below(10) == 0 { 20 } else { 4 }) * 1ms
+    site = "site {rng.below(site_count)}"
+    if log.size > 0 and rng.below(6) == 0 {
+      var repeat = Call { ..log[rng.below(log.size)], site, start, finish }
+      if rng.below(5) == 0 { repeat.returned_keys.reverse() }
+      log.push(repeat)
+      continue
+    }
+
+    new_keys = List.filled_by(rng.below(3), n => "key:{position}.{n}")
+    log.push(Call {
+      site,
+      shape: "shape {rng.below(2)}",
+      access: if rng.below(write_odds) == 0 { :write } else { :read },
+      tables: tables[rng.below(tables.size)],
+      arguments: some_of(edit rng, keys, 2),
+      returned_keys: new_keys + some_of(edit rng, keys, rng.below(2)),
+      start,
+      finish,
+    })
+
+    keys.extend(new_keys)
+  }
+
+  log
+}
+
+pub fn on_random_reports(seed: u64, check: fn(Report)) {
+  var rng = random.new(seed)
+  for round in 0..22 {
+    log = if round < 20 { short_log(edit rng) } else { long_log(edit rng) }
+    check(analyze(log) catch e { panic("{e}") })
+  }
+}
