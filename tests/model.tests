@@ -1,8 +1,9 @@
 // Checks reports on random logs against the plain versions of the rules.
 
-import roundtrips { Call, Fix, Link }
+import roundtrips { Call, Fix, Link, Report, analyze }
+import ./logs { in_turn }
 import ./plain {
-  all_needs, is_before, last_asked, longest_chains, most_in_turn, needs_directly, positions,
+  all_needs, last_asked, longest_chains, most_in_turn, new_reads, positions, was_ready,
   saw_same_data, with_fix,
 }
 import ./random_logs { on_random_reports }
@@ -71,8 +72,7 @@ test "new reads of one kind share a batch exactly when they're equally deep" (se
     calls = report.calls
     chains = longest_chains(calls)
     batches = with_fix(report, :batch)
-    fresh =
-      positions(calls.size).filter(i => saw_same_data(calls, i, i) and last_asked(calls, i) is none)
+    fresh = new_reads(calls)
     for a in 0..calls.size {
       for b in 0..a {
         is_one_kind = calls[a].site == calls[b].site
@@ -103,11 +103,56 @@ test "each read of an overlap had all that it needed when the first one started"
       calls = report.calls
       for at in finding.calls[1..] {
         expect calls[at].access is :read
-        expect positions(at)
-          .all(i => not needs_directly(calls, at, i) or is_before(calls, i, finding.anchor))
+        expect was_ready(calls, at, finding.anchor)
       }
     },
   )
+}
+
+fn unbatched_reads(report: Report) -> List<Int> {
+  batched = with_fix(report, :batch).flat_map(batch => batch.calls)
+  new_reads(report.calls).filter(at => not batched.has(at))
+}
+
+fn is_amid_batch(report: Report, at: Int) -> Bool {
+  with_fix(report, :batch)
+    .any(batch => batch.calls.any(i => i < at) and batch.calls.any(i => i > at))
+}
+
+test "the overlaps are exactly the runs of ready reads that have a wait in them" (seed: u64) {
+  on_random_reports(seed, report => {
+    calls = report.calls
+    chains = longest_chains(calls)
+    var runs = List<List<Size>>()
+    for at in unbatched_reads(report) {
+      can_join = runs.last() is some(run)
+        and was_ready(calls, at, run[0])
+        and (chains[at] == chains[run[0]] or not is_amid_batch(report, run[0]))
+
+      if not can_join { runs.push([]) }
+      runs[runs.size - 1].push(at)
+    }
+
+    expect with_fix(report, :overlap).map(finding => finding.calls)
+      == runs.filter(run => most_in_turn(calls, run) > 1)
+  })
+}
+
+// This asks what a user would, and knows nothing of runs. It doesn't look back past a read that's
+// amid a batch, where a wait can be missed (NOTES.md).
+test "of calls made in turn, no two that could start together are both missed" (seed: u64) {
+  on_random_reports(seed, original => {
+    report = analyze(in_turn(original.calls)) catch e { panic("{e}") }
+    overlapped = with_fix(report, :overlap).flat_map(finding => finding.calls)
+    reads = unbatched_reads(report)
+    for index, later in reads {
+      if overlapped.has(later) { continue }
+      for earlier in reverse reads[..index] {
+        if is_amid_batch(report, earlier) { break }
+        expect overlapped.has(earlier) or not was_ready(report.calls, later, earlier)
+      }
+    }
+  })
 }
 
 test "each fix saves what it says, and no call is counted twice" (seed: u64) {

@@ -75,3 +75,24 @@ test "reads in one round can be started together amid a batch" {
   log = [get("users", "user:1"), get("ads"), get("news"), get("users", "user:2")]
   expect groups(:overlap, in_turn(log)) == [[1, 2]]
 }
+
+test "a read only joins the latest run, so a wait for an earlier one can be missed" {
+  log = [
+    during(0, 5, get("session", "", "user:7")),
+    during(0, 10, get("ads")),
+    during(5, 99, get("user", "user:7")),
+    during(10, 20, get("news")),
+  ]
+
+  expect analyze(log).findings == []
+  expect groups(:overlap, [log[0], log[1], log[3]]) == [[0, 1, 2]]
+}
+
+test "a wait can be missed amid a batch too, and comes to light once the batch is made" {
+  session = get("session", "", "cart:1")
+  log = [session, get("users", "user:1"), get("cart", "cart:1"), get("ads"), get("users", "user:2")]
+  expect groups(:overlap, in_turn(log)) == []
+
+  fixed = [session, get("users", "user:1 user:2"), get("cart", "cart:1"), get("ads")]
+  expect groups(:overlap, in_turn(fixed)) == [[0, 1], [2, 3]]
+}

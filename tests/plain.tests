@@ -63,6 +63,16 @@ pub fn last_asked(calls: [Call], at: Int) -> Int? {
   })
 }
 
+// The reads that could be moved: they overlap no write to their data, and repeat no earlier read.
+pub fn new_reads(calls: [Call]) -> List<Int> {
+  positions(calls.size).filter(i => saw_same_data(calls, i, i) and last_asked(calls, i) is none)
+}
+
+// Whether all that one call needs was over when another started.
+pub fn was_ready(calls: [Call], at: Int, other: Int) -> Bool {
+  positions(at).all(i => not needs_directly(calls, at, i) or is_before(calls, i, other))
+}
+
 pub fn longest_chains(calls: [Call]) -> List<Int> {
   var chains = List<Int>()
   for at in 0..calls.size {
