@@ -1,5 +1,6 @@
 import roundtrips { Breach, Budget, OverBudget, Report, analyze }
 import ./logs { get, in_turn, put }
+import ./random_logs { on_random_reports }
 
 // It has 4 calls, of which 2 are at one site and 1 is waste.
 fn report() -> Report {
@@ -49,4 +50,25 @@ test "the failure names every breach, and what to fix" {
     users: 2 calls
       batch saves 1: `get users` is called for each item from posts
     """
+}
+
+test "a log is held to the count at each of its sites" (seed: u64) {
+  on_random_reports(seed, report => {
+    calls = report.calls
+    limit = calls.size / 3
+    var found = List<Breach>()
+    report.check(Budget { max_calls: calls.size, max_calls_per_site: limit }) catch OverBudget(e) {
+      found = e.breaches
+    }
+
+    expected = Set.of(calls.map(call => call.site))
+      .map(site => Breach {
+        measure: :calls_at(site),
+        count: calls.count(call => call.site == site),
+        limit,
+      })
+      .filter(breach => breach.count > limit)
+
+    expect found.size == expected.size and expected.all(breach => found.has(breach))
+  })
 }

@@ -1,5 +1,6 @@
-import roundtrips { Call, Saving, Site, analyze }
+import roundtrips { Call, Finding, Report, Saving, Site, analyze }
 import ./logs { get, in_turn }
+import ./random_logs { on_random_reports }
 
 fn page() -> List<Call> {
   in_turn([
@@ -47,4 +48,83 @@ test "a fan-out's items needn't come from the log" {
 
 test "a log with no waste is one line" {
   expect "{analyze([get("posts")])}" == "1 call, 0 round trips to save"
+}
+
+test "a saving points to every site that it involves" {
+  log = in_turn([
+    get("posts", "", "user:1"),
+    get("likes", "", "user:2"),
+    get("users", "user:1"),
+    get("users", "user:2"),
+    Call { ..get("ads", "slot:1"), site: "header" },
+    Call { ..get("ads", "slot:2"), site: "sidebar" },
+    Call { ..get("ads", "slot:1"), site: "footer" },
+    Call { ..get("ads", "slot:2"), site: "footer" },
+  ])
+
+  lines = "{analyze(log)}".lines().map(line => "{line.trim()}")
+  expect lines.has("batch saves 1: `get users` is called for each item from posts, likes")
+  expect lines.has("reuse saves 2: `get ads` repeats a read made at header, sidebar")
+}
+
+fn sites_to_look_at(calls: [Call], finding: Finding) -> List<Text> {
+  if finding.fix is not :batch { return [calls[finding.anchor].site] }
+
+  var suppliers = List<Text>()
+  for at in finding.calls {
+    for key in calls[at].arguments {
+      supplier = calls[..at].first_where(call => call.returned_keys.has(key)) else continue
+      suppliers.push(supplier.site)
+    }
+  }
+
+  suppliers
+}
+
+// Goes through the saved calls one at a time, and leaves the savings in the order they're met.
+fn savings_at(report: Report, name: Str) -> List<Saving> {
+  var savings = List<Saving>()
+  for finding in report.findings {
+    for at in finding.saved {
+      call = report.calls[at]
+      if call.site != name { continue }
+
+      index = savings.find_where(saving => saving.fix == finding.fix and saving.shape == call.shape)
+        else savings.size
+      if index == savings.size {
+        savings.push(Saving {
+          fix: finding.fix,
+          shape: call.shape,
+          round_trips: 0,
+          related_sites: Set(),
+        })
+      }
+
+      savings[index].round_trips += 1
+      savings[index].related_sites.extend(sites_to_look_at(report.calls, finding))
+    }
+  }
+
+  savings
+}
+
+test "each site has exactly its own savings, largest first, and they point to the right sites" (
+  seed: u64,
+) {
+  on_random_reports(
+    seed,
+    report => for site in report.sites() {
+      expect site.savings == savings_at(report, site.name).sorted_by(saving => -saving.round_trips)
+    },
+  )
+}
+
+test "sites are in order of waste, and then of their first calls" (seed: u64) {
+  on_random_reports(seed, report => {
+    saved_at = report.findings.flat_map(finding => finding.saved).map(at => report.calls[at].site)
+    names = Set.of(report.calls.map(call => call.site)).keys()
+    expected = names.map(name => (name, saved_at.count(site => site == name)))
+    expect report.sites().map(site => (site.name, Int(site.waste())))
+      == expected.sorted_by(((_, waste)) => -waste)
+  })
 }
