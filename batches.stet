@@ -2,21 +2,26 @@
 
 import ./call { Call }
 import ./findings { Advice, Verdict, only_advised }
+import ./rules { are_one_kind }
 
 // Keeping a batch within one round also keeps two batches from each needing the other.
 type Kind { site: Text, shape: Text, tables: List<Text>, round: Size }
 
 pub fn find_batches(calls: [Call], rounds: [Size], edit verdicts: [Verdict]) {
   claim only_advised(old verdicts, verdicts, :batch)
-  claim share_rounds(old verdicts, verdicts, rounds)
+  claim match_their_firsts(calls, rounds, old verdicts, verdicts)
 
   var firsts = Map<Kind, Size>()
   for position, call in calls {
     invariant only_advised(old verdicts, verdicts, :batch)
+    invariant match_their_firsts(calls, rounds, old verdicts, verdicts)
     invariant every seen, at in firsts {
-      at < min(verdicts.size, rounds.size)
+      at < min(position, min(verdicts.size, rounds.size))
         and (old verdicts)[at] is :undecided
         and rounds[at] == seen.round
+        and calls[at].site == seen.site
+        and calls[at].shape == seen.shape
+        and calls[at].tables == seen.tables
     }
 
     if verdicts[position] is not :undecided { continue }
@@ -32,11 +37,18 @@ pub fn find_batches(calls: [Call], rounds: [Size], edit verdicts: [Verdict]) {
   }
 }
 
-// Whether each call that was put in a batch is in the round of that batch's first call.
-pub spec fn share_rounds(before: [Verdict], after: [Verdict], rounds: [Size]) -> Bool {
+// Whether each call that was put in a batch has the kind and the round of that batch's first call.
+pub spec fn match_their_firsts(
+  calls: [Call],
+  rounds: [Size],
+  before: [Verdict],
+  after: [Verdict],
+) -> Bool {
   after.size == before.size and every at in 0..after.size {
     if before[at] is :undecided and after[at] is :advise(advice) {
-      max(at, advice.anchor) < rounds.size and rounds[at] == rounds[advice.anchor]
+      advice.anchor <= at < rounds.size
+        and rounds[at] == rounds[advice.anchor]
+        and are_one_kind(calls, advice.anchor, at)
     }
   }
 }

@@ -1,6 +1,6 @@
 // The record of one call to a backend, and a log of them in the order that they started.
 
-import ./rules { is_before, is_in_start_order }
+import ./rules { is_before, is_in_start_order, keeps_tied_calls }
 
 pub data Call {
   // Where the program made the call, such as "feed.stet:14". Waste is reported by site.
@@ -41,6 +41,7 @@ FinishedBeforeStart is Shown {
 pub fn in_start_order(calls: [Call]) -> List<Call> fails FinishedBeforeStart {
   claim fails == calls.any(call => call.finish < call.start)
   claim if succeeds { is_in_start_order(result) and is_permutation(result, calls) }
+  claim if succeeds { keeps_tied_calls(result, calls) }
 
   if calls.find_where(call => call.finish < call.start) is some(position) {
     fail FinishedBeforeStart { position, site: calls[position].site }

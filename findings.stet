@@ -30,7 +30,7 @@ pub fn gather_findings(verdicts: [Verdict], ends: [Size]) -> List<Finding> {
     are_advised(verdicts, finding.calls, finding.fix, finding.anchor)
   }
 
-  claim every finding in result { counts_calls_once(finding) }
+  claim every finding in result { counts_calls_once(finding) and finding.calls.size > 0 }
   claim share_no_calls(result)
 
   var groups = Map<Advice, List<Size>>()

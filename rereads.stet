@@ -9,12 +9,16 @@ type Question { shape: Text, tables: List<Text>, arguments: List<Text>, version:
 pub fn find_rereads(calls: [Call], versions: [Size?]) -> List<Verdict> {
   claim result.size == calls.size
   claim every position, verdict in result { is_reread_verdict(calls, versions, position, verdict) }
+  claim every verdict in result {
+    if verdict is :advise(advice) { result[advice.anchor] is not :advise(_) }
+  }
 
   var originals = Map<Question, Size>(), verdicts = List<Verdict>()
   for position, call in calls {
     invariant every asked, at in originals {
       at < position
-        and at < versions.size
+        and at < min(versions.size, verdicts.size)
+        and verdicts[at] is not :advise(_)
         and versions[at] == asked.version
         and calls[at].shape == asked.shape
         and calls[at].tables == asked.tables

@@ -3,17 +3,13 @@
 
 pub module
 
-import ./batches
+import ./advice
 import ./budget
 import ./call
 import ./findings
 import ./links
-import ./needs
-import ./overlaps
-import ./rereads
 import ./rules
 import ./sites
-import ./versions
 
 pub type Call = call.Call
 pub type Access = call.Access
@@ -42,7 +38,11 @@ pub type Report {
 // started at the same time are taken to have been made in the order given.
 pub fn analyze(log: [Call]) -> Report fails FinishedBeforeStart {
   claim fails == log.any(entry => entry.finish < entry.start)
-  claim if succeeds { is_permutation(result.calls, log) }
+  claim if succeeds {
+    is_permutation(result.calls, log) and rules.is_in_start_order(result.calls)
+  }
+
+  claim if succeeds { rules.keeps_tied_calls(result.calls, log) }
 
   // A read is never called redundant if a write to the same data came between.
   claim if succeeds {
@@ -50,6 +50,24 @@ pub fn analyze(log: [Call]) -> Report fails FinishedBeforeStart {
       if finding.fix is :reuse {
         every position in finding.calls {
           rules.is_redundant(result.calls, finding.anchor, position)
+        }
+      }
+    }
+  }
+
+  // The read whose result is to be reused is still made.
+  claim if succeeds {
+    every finding in result.findings {
+      if finding.fix is :reuse { rules.is_still_made(result.findings, finding.anchor) }
+    }
+  }
+
+  // A batch's calls share a site, a shape and tables.
+  claim if succeeds {
+    every finding in result.findings {
+      if finding.fix is :batch {
+        every position in finding.calls {
+          rules.are_one_kind(result.calls, finding.anchor, position)
         }
       }
     }
@@ -79,18 +97,16 @@ pub fn analyze(log: [Call]) -> Report fails FinishedBeforeStart {
 
   calls = call.in_start_order(log)
   ends = call.find_ends(calls)
-  rounds = needs.find_rounds(calls)
-
-  // A call goes to the first of these that can save it, since an earlier fix saves more work.
-  var verdicts = rereads.find_rereads(calls, versions.find_versions(calls, ends))
-  batches.find_batches(calls, rounds, edit verdicts)
-  overlaps.find_overlaps(needs.find_ready_positions(calls, ends), rounds, edit verdicts)
-
-  Report {
-    links: links.find_links(calls),
-    findings: findings.gather_findings(verdicts, ends),
-    calls,
+  verdicts = advice.find_verdicts(calls, ends)
+  found = findings.gather_findings(verdicts, ends)
+  prove every finding in found {
+    advice.is_sound(calls, verdicts, finding.calls[0], findings.Advice {
+      fix: finding.fix,
+      anchor: finding.anchor,
+    })
   }
+
+  Report { links: links.find_links(calls), findings: found, calls }
 }
 
 // The round trips that all of the fixes would save together.

@@ -60,10 +60,30 @@ pub spec fn is_redundant(calls: [Call], original: Int, repeat: Int) -> Bool {
     }
 }
 
+// Only a reuse drops a call. A batch or an overlap still fetches what each of its calls did.
+pub spec fn is_still_made(findings: [Finding], position: Size) -> Bool {
+  every finding in findings {
+    if finding.fix is :reuse { not finding.calls.has(position) }
+  }
+}
+
+pub spec fn are_one_kind(calls: [Call], a: Int, b: Int) -> Bool {
+  0 <= a < calls.size
+    and 0 <= b < calls.size
+    and calls[a].site == calls[b].site
+    and calls[a].shape == calls[b].shape
+    and calls[a].tables == calls[b].tables
+}
+
 pub spec fn is_in_start_order(calls: [Call]) -> Bool {
   every i in 0..calls.size {
     every j in 0..i { calls[j].start <= calls[i].start }
   }
+}
+
+// Whether the calls that started at the same time are in the order that the log had them.
+pub spec fn keeps_tied_calls(calls: [Call], log: [Call]) -> Bool {
+  keeps_ties(calls, log, (a, b) => a.start < b.start)
 }
 
 // A call may have taken an argument from an earlier result, and it can't be reordered with an

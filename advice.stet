@@ -1,0 +1,45 @@
+// Gives each call its verdict, and says what's true of every call that's advised.
+
+import ./batches
+import ./call { Call, are_ends }
+import ./findings { Advice, Verdict }
+import ./needs
+import ./overlaps
+import ./rereads
+import ./rules { are_one_kind, depends_on, is_redundant }
+import ./versions
+
+pub fn find_verdicts(calls: [Call], ends: [Size]) -> List<Verdict> {
+  proved require are_ends(calls, ends)
+  claim result.size == calls.size
+  claim every at, verdict in result {
+    if verdict is :advise(advice) { is_sound(calls, result, at, advice) }
+  }
+
+  claim every a in 0..result.size {
+    every b in 0..a {
+      if result[a] is :advise(advice) and advice.fix is not :reuse and result[b] == result[a] {
+        not depends_on(calls, a, b)
+      }
+    }
+  }
+
+  rounds = needs.find_rounds(calls)
+
+  // A call goes to the first of these that can save it, since an earlier fix saves more work.
+  var verdicts = rereads.find_rereads(calls, versions.find_versions(calls, ends))
+  batches.find_batches(calls, rounds, edit verdicts)
+  overlaps.find_overlaps(needs.find_ready_positions(calls, ends), rounds, edit verdicts)
+  verdicts
+}
+
+pub spec fn is_sound(calls: [Call], verdicts: [Verdict], at: Int, advice: Advice) -> Bool {
+  advice.anchor <= at < min(calls.size, verdicts.size)
+    and calls[at].access is :read
+    and match advice.fix {
+      :reuse => is_redundant(calls, advice.anchor, at)
+        and not (verdicts[advice.anchor] is :advise(other) and other.fix is :reuse)
+      :batch => are_one_kind(calls, advice.anchor, at)
+      :overlap => true
+    }
+}
