@@ -39,7 +39,7 @@ pub spec fn is_sound(calls: [Call], verdicts: [Verdict], at: Int, advice: Advice
     and match advice.fix {
       :reuse => is_redundant(calls, advice.anchor, at)
         and not (verdicts[advice.anchor] is :advise(other) and other.fix is :reuse)
-      :batch => are_one_kind(calls, advice.anchor, at)
-      :overlap => true
+      :batch => verdicts[advice.anchor] == verdicts[at] and are_one_kind(calls, advice.anchor, at)
+      :overlap => verdicts[advice.anchor] == verdicts[at]
     }
 }

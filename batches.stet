@@ -18,6 +18,8 @@ pub fn find_batches(calls: [Call], rounds: [Size], edit verdicts: [Verdict]) {
     invariant every seen, at in firsts {
       at < min(position, min(verdicts.size, rounds.size))
         and (old verdicts)[at] is :undecided
+        and (verdicts[at] is :undecided
+          or verdicts[at] == :advise(Advice { fix: :batch, anchor: at }))
         and rounds[at] == seen.round
         and calls[at].site == seen.site
         and calls[at].shape == seen.shape
@@ -47,6 +49,7 @@ pub spec fn match_their_firsts(
   after.size == before.size and every at in 0..after.size {
     if before[at] is :undecided and after[at] is :advise(advice) {
       advice.anchor <= at < rounds.size
+        and after[advice.anchor] == after[at]
         and rounds[at] == rounds[advice.anchor]
         and are_one_kind(calls, advice.anchor, at)
     }

@@ -65,7 +65,8 @@ pub fn find_ends(calls: [Call]) -> List<Size> {
 
 pub spec fn are_ends(calls: [Call], ends: [Size]) -> Bool {
   ends.size == calls.size and every position in 0..calls.size {
-    position < ends[position]
-      and every later in ends[position]..calls.size { is_before(calls, position, later) }
+    position < ends[position] and every later in 0..calls.size {
+      (ends[position] <= later) == is_before(calls, position, later)
+    }
   }
 }

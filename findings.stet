@@ -1,7 +1,9 @@
 // Each call gets one verdict, and the calls that share a verdict make up a finding. That's what
 // keeps a call from being counted twice.
 
-import ./rules { counts_calls_once, is_ascending, share_no_calls }
+import ./call { Call, are_ends }
+import ./rules { counts_calls_once, has_exact_saving, is_ascending, share_no_calls }
+import ./waits { find_waits }
 
 // - reuse: The calls repeat an earlier read, and could use its result.
 // - batch: The calls fetch one item each, and could be one call.
@@ -25,12 +27,18 @@ pub data Finding {
 }
 
 // Returns the findings in the order of their first calls.
-pub fn gather_findings(verdicts: [Verdict], ends: [Size]) -> List<Finding> {
+pub fn gather_findings(calls: [Call], verdicts: [Verdict], ends: [Size]) -> List<Finding> {
+  proved require are_ends(calls, ends) and verdicts.size == calls.size
   claim every finding in result {
     are_advised(verdicts, finding.calls, finding.fix, finding.anchor)
   }
 
   claim every finding in result { counts_calls_once(finding) and finding.calls.size > 0 }
+  claim every finding in result { has_exact_saving(calls, finding) }
+  claim every finding in result {
+    has_all_advised(verdicts, finding.calls, finding.fix, finding.anchor)
+  }
+
   claim share_no_calls(result)
 
   var groups = Map<Advice, List<Size>>()
@@ -39,6 +47,10 @@ pub fn gather_findings(verdicts: [Verdict], ends: [Size]) -> List<Finding> {
       are_advised(verdicts, members, advice.fix, advice.anchor)
         and is_ascending(members)
         and every member in members { member < position }
+    }
+
+    invariant every at in 0..position {
+      if verdicts[at] is :advise(advice) { groups.get(advice) is some(members) and members.has(at) }
     }
 
     if verdict is :advise(advice) { groups.get_or_insert(advice, []).push(position) }
@@ -53,7 +65,7 @@ pub fn gather_findings(verdicts: [Verdict], ends: [Size]) -> List<Finding> {
     saved = match advice.fix {
       :reuse => members
       :batch => members[1..]
-      :overlap => find_waits(members, ends)
+      :overlap => find_waits(calls, ends, members)
     }
 
     if saved.is_empty() { continue }
@@ -63,32 +75,20 @@ pub fn gather_findings(verdicts: [Verdict], ends: [Size]) -> List<Finding> {
   findings
 }
 
-// Finds the most calls of a group that ran one after another, and returns one call for each wait
-// between them. Calls that already ran side by side have no wait to save.
-fn find_waits(members: [Size], ends: [Size]) -> List<Size> {
-  proved require is_ascending(members)
-  claim is_ascending(result) and every position in result { members.has(position) }
-
-  var waits = List<Size>(), earliest_end = ends[members[0]]
-  for index in 1..members.size {
-    position = members[index]
-    if position >= earliest_end {
-      waits.push(position)
-      earliest_end = ends[position]
-    } else {
-      earliest_end = min(earliest_end, ends[position])
-    }
-  }
-
-  waits
-}
-
 pub spec fn are_advised(verdicts: [Verdict], positions: [Size], fix: Fix, anchor: Int) -> Bool {
   every position in positions {
     position < verdicts.size
       and verdicts[position] is :advise(advice)
       and advice.fix == fix
       and advice.anchor == anchor
+  }
+}
+
+pub spec fn has_all_advised(verdicts: [Verdict], positions: [Size], fix: Fix, anchor: Int) -> Bool {
+  every position, verdict in verdicts {
+    if verdict is :advise(advice) and advice.fix == fix and advice.anchor == anchor {
+      positions.has(position)
+    }
   }
 }
 

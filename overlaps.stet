@@ -10,7 +10,9 @@ pub fn find_overlaps(ready: [Size], rounds: [Size], edit verdicts: [Verdict]) {
   is_amid_batch = find_batch_spans(verdicts)
   var first: Size? = none
   for position in 0..verdicts.size {
-    invariant if first is some(at) { at < position }
+    invariant if first is some(at) {
+      at < position and verdicts[at] == :advise(Advice { fix: :overlap, anchor: at })
+    }
 
     if verdicts[position] is not :undecided { continue }
 
@@ -44,7 +46,8 @@ fn find_batch_spans(verdicts: [Verdict]) -> List<Bool> {
 pub spec fn were_ready(before: [Verdict], after: [Verdict], ready: [Size]) -> Bool {
   after.size == before.size and every at in 0..after.size {
     if before[at] is :undecided and after[at] is :advise(advice) {
-      advice.anchor == at or (advice.anchor < at < ready.size and ready[at] <= advice.anchor)
+      (advice.anchor == at or (advice.anchor < at < ready.size and ready[at] <= advice.anchor))
+        and after[advice.anchor] == after[at]
     }
   }
 }

@@ -89,6 +89,18 @@ pub fn analyze(log: [Call]) -> Report fails FinishedBeforeStart {
     }
   }
 
+  // Each fix saves exactly what it says.
+  claim if succeeds {
+    every finding in result.findings { rules.has_exact_saving(result.calls, finding) }
+  }
+
+  // A batch or an overlap is anchored at its first call.
+  claim if succeeds {
+    every finding in result.findings {
+      if finding.fix is :batch | :overlap { finding.calls.first() == finding.anchor }
+    }
+  }
+
   // No call is counted toward more than one saving.
   claim if succeeds { rules.share_no_calls(result.findings) }
   claim if succeeds {
@@ -98,7 +110,7 @@ pub fn analyze(log: [Call]) -> Report fails FinishedBeforeStart {
   calls = call.in_start_order(log)
   ends = call.find_ends(calls)
   verdicts = advice.find_verdicts(calls, ends)
-  found = findings.gather_findings(verdicts, ends)
+  found = findings.gather_findings(calls, verdicts, ends)
   prove every finding in found {
     advice.is_sound(calls, verdicts, finding.calls[0], findings.Advice {
       fix: finding.fix,

@@ -108,3 +108,35 @@ pub spec fn are_independent(calls: [Call], positions: [Size]) -> Bool {
     every b in positions { not depends_on(calls, a, b) }
   }
 }
+
+// A reuse saves all of its calls, and a batch all but its first. An overlap saves only calls that
+// waited for another in it, and one fewer than the most of its calls that ran one after another.
+pub spec fn has_exact_saving(calls: [Call], finding: Finding) -> Bool {
+  finding.saved.size > 0 and match finding.fix {
+    :reuse => finding.saved == finding.calls
+    :batch => finding.calls.size > 0 and finding.saved == finding.calls[1..]
+    :overlap => all_waited(calls, finding.calls, finding.saved)
+      and is_most_in_turn(calls, finding.calls, finding.saved.size + 1)
+  }
+}
+
+pub spec fn all_waited(calls: [Call], group: [Size], saved: [Size]) -> Bool {
+  every position in saved {
+    any other in group { is_before(calls, other, position) }
+  }
+}
+
+pub spec fn is_most_in_turn(calls: [Call], group: [Size], count: Int) -> Bool {
+  opaque
+
+  (any line: [Size] { ran_in_turn(calls, group, line) and line.size == count })
+    and every line: [Size] {
+      if ran_in_turn(calls, group, line) { line.size <= count }
+    }
+}
+
+// Whether these calls are from the group, and each was over before the next began.
+pub spec fn ran_in_turn(calls: [Call], group: [Size], line: [Size]) -> Bool {
+  (every position in line { group.has(position) })
+    and every i in 1..line.size { is_before(calls, line[i - 1], line[i]) }
+}
