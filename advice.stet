@@ -6,7 +6,7 @@ import ./findings { Advice, Verdict }
 import ./needs
 import ./overlaps
 import ./rereads
-import ./rules { are_one_kind, depends_on, is_redundant }
+import ./rules { are_one_kind, depends_on, is_redundant, saw_same_data, was_ready }
 import ./versions
 
 pub fn find_verdicts(calls: [Call], ends: [Size]) -> List<Verdict> {
@@ -36,10 +36,14 @@ pub fn find_verdicts(calls: [Call], ends: [Size]) -> List<Verdict> {
 pub spec fn is_sound(calls: [Call], verdicts: [Verdict], at: Int, advice: Advice) -> Bool {
   advice.anchor <= at < min(calls.size, verdicts.size)
     and calls[at].access is :read
+    and saw_same_data(calls, at, at)
     and match advice.fix {
       :reuse => is_redundant(calls, advice.anchor, at)
         and not (verdicts[advice.anchor] is :advise(other) and other.fix is :reuse)
-      :batch => verdicts[advice.anchor] == verdicts[at] and are_one_kind(calls, advice.anchor, at)
+      :batch => verdicts[advice.anchor] == verdicts[at]
+        and are_one_kind(calls, advice.anchor, at)
+        and saw_same_data(calls, advice.anchor, at)
       :overlap => verdicts[advice.anchor] == verdicts[at]
+        and (at == advice.anchor or was_ready(calls, at, advice.anchor))
     }
 }

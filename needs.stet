@@ -67,7 +67,7 @@ fn Needs.highest(self, call: Call) -> Size {
 // Puts each call in the round after the last of those that it needs. So calls in one round can't
 // need each other, even by way of other calls.
 pub fn find_rounds(calls: [Call]) -> List<Size> {
-  claim result.size == calls.size
+  claim result.size == calls.size and are_rounds(calls, result)
   claim every later in 0..calls.size {
     every earlier in 0..later {
       if depends_on(calls, later, earlier) { result[earlier] < result[later] }
@@ -99,11 +99,11 @@ pub fn find_rounds(calls: [Call]) -> List<Size> {
 // been started along with any call from there on.
 pub fn find_ready_positions(calls: [Call], ends: [Size]) -> List<Size> {
   proved require are_ends(calls, ends)
-  claim result.size == calls.size and are_ready_positions(calls, result)
+  claim result.size == calls.size and are_ready_positions(calls, ends, result)
 
   var so_far = Needs.new(), ready = List<Size>()
   for position, call in calls {
-    invariant ready.size == position and are_ready_positions(calls, ready)
+    invariant ready.size == position and are_ready_positions(calls, ends, ready)
     invariant every at in 0..position { so_far.covers(calls[at], ends[at]) }
 
     ready.push(so_far.highest(call))
@@ -122,7 +122,7 @@ spec fn Needs.covers(self, call: Call, number: Int) -> Bool {
   }) and every key in call.returned_keys { @by_key.get(key) is some(peak) and number <= peak }
 }
 
-spec fn are_rounds(calls: [Call], rounds: [Size]) -> Bool {
+pub spec fn are_rounds(calls: [Call], rounds: [Size]) -> Bool {
   rounds.size <= calls.size and every later in 0..rounds.size {
     every earlier in 0..later {
       if needs_directly(calls[later], calls[earlier]) { rounds[earlier] < rounds[later] }
@@ -130,10 +130,10 @@ spec fn are_rounds(calls: [Call], rounds: [Size]) -> Bool {
   }
 }
 
-pub spec fn are_ready_positions(calls: [Call], ready: [Size]) -> Bool {
-  ready.size <= calls.size and every later in 0..ready.size {
+pub spec fn are_ready_positions(calls: [Call], ends: [Size], ready: [Size]) -> Bool {
+  ready.size <= calls.size <= ends.size and every later in 0..ready.size {
     every earlier in 0..later {
-      if needs_directly(calls[later], calls[earlier]) { earlier < ready[later] }
+      if needs_directly(calls[later], calls[earlier]) { ends[earlier] <= ready[later] }
     }
   }
 }

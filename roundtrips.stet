@@ -62,14 +62,33 @@ pub fn analyze(log: [Call]) -> Report fails FinishedBeforeStart {
     }
   }
 
-  // A batch's calls share a site, a shape and tables.
+  // A batch's calls share a site, a shape and tables, and no write to those came among them.
   claim if succeeds {
     every finding in result.findings {
       if finding.fix is :batch {
         every position in finding.calls {
           rules.are_one_kind(result.calls, finding.anchor, position)
+            and rules.saw_same_data(result.calls, finding.anchor, position)
         }
       }
+    }
+  }
+
+  // Each later call of an overlap had all that it needed when the first one started.
+  claim if succeeds {
+    every finding in result.findings {
+      if finding.fix is :overlap {
+        every position in finding.calls {
+          position == finding.anchor or rules.was_ready(result.calls, position, finding.anchor)
+        }
+      }
+    }
+  }
+
+  // Only reads that overlapped no write to their data are moved or dropped.
+  claim if succeeds {
+    every finding in result.findings {
+      every position in finding.calls { rules.saw_same_data(result.calls, position, position) }
     }
   }
 

@@ -47,17 +47,20 @@ pub spec fn are_identical_reads(a: Call, b: Call) -> Bool {
     and a.returned_keys == b.returned_keys
 }
 
-// A read is redundant if it repeats an earlier one, and every write to its data was over before
-// both of them began, or began after both were over.
+// Whether every write to b's data was over before both calls began, or began after both were over.
+pub spec fn saw_same_data(calls: [Call], a: Int, b: Int) -> Bool {
+  0 <= b < calls.size and every write in 0..calls.size {
+    if writes_data_of(calls[write], calls[b]) {
+      (is_before(calls, write, a) and is_before(calls, write, b))
+        or (is_before(calls, a, write) and is_before(calls, b, write))
+    }
+  }
+}
+
 pub spec fn is_redundant(calls: [Call], original: Int, repeat: Int) -> Bool {
   0 <= original < repeat < calls.size
     and are_identical_reads(calls[original], calls[repeat])
-    and every write in 0..calls.size {
-      if writes_data_of(calls[write], calls[repeat]) {
-        (is_before(calls, write, original) and is_before(calls, write, repeat))
-          or (is_before(calls, original, write) and is_before(calls, repeat, write))
-      }
-    }
+    and saw_same_data(calls, original, repeat)
 }
 
 // Only a reuse drops a call. A batch or an overlap still fetches what each of its calls did.
@@ -92,6 +95,13 @@ pub spec fn needs_directly(later: Call, earlier: Call) -> Bool {
   (any key in later.arguments { earlier.returned_keys.has(key) })
     or writes_data_of(earlier, later)
     or writes_data_of(later, earlier)
+}
+
+// Whether all that one call needs was over when another started.
+pub spec fn was_ready(calls: [Call], position: Int, other: Int) -> Bool {
+  0 <= position < calls.size and every earlier in 0..position {
+    if needs_directly(calls[position], calls[earlier]) { is_before(calls, earlier, other) }
+  }
 }
 
 // Whether one call needs another, directly or by way of any number of other calls.
