@@ -7,6 +7,7 @@ import ./needs
 import ./overlaps
 import ./rereads
 import ./rules { are_one_kind, depends_on, is_redundant, saw_same_data, was_ready }
+import ./schedule
 import ./versions
 
 pub fn find_verdicts(calls: [Call], ends: [Size]) -> List<Verdict> {
@@ -24,12 +25,15 @@ pub fn find_verdicts(calls: [Call], ends: [Size]) -> List<Verdict> {
     }
   }
 
+  claim schedule.has_steps(calls, result)
+
   rounds = needs.find_rounds(calls)
 
   // A call goes to the first of these that can save it, since an earlier fix saves more work.
   var verdicts = rereads.find_rereads(calls, versions.find_versions(calls, ends))
   batches.find_batches(calls, rounds, edit verdicts)
   overlaps.find_overlaps(needs.find_ready_positions(calls, ends), rounds, edit verdicts)
+  proof schedule.find_steps(calls, rounds, verdicts)
   verdicts
 }
 

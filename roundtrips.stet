@@ -9,6 +9,7 @@ import ./call
 import ./findings
 import ./links
 import ./rules
+import ./schedule
 import ./sites
 
 pub type Call = call.Call
@@ -120,6 +121,9 @@ pub fn analyze(log: [Call]) -> Report fails FinishedBeforeStart {
     }
   }
 
+  // All of the fixes can be made together, and no call is then left waiting for itself.
+  claim if succeeds { rules.can_all_be_made(result.calls, result.findings) }
+
   // No call is counted toward more than one saving.
   claim if succeeds { rules.share_no_calls(result.findings) }
   claim if succeeds {
@@ -136,6 +140,8 @@ pub fn analyze(log: [Call]) -> Report fails FinishedBeforeStart {
       anchor: finding.anchor,
     })
   }
+
+  proof schedule.steps_suit_findings(calls, verdicts, found)
 
   Report { links: links.find_links(calls), findings: found, calls }
 }

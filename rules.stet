@@ -150,3 +150,39 @@ pub spec fn ran_in_turn(calls: [Call], group: [Size], line: [Size]) -> Bool {
   (every position in line { group.has(position) })
     and every i in 1..line.size { is_before(calls, line[i - 1], line[i]) }
 }
+
+// The step in which each call is made, once the fixes are. Calls with the same step go together.
+pub spec data Schedule { steps: [Int] }
+
+pub spec fn can_all_be_made(calls: [Call], findings: [Finding]) -> Bool {
+  opaque
+
+  any schedule: Schedule { is_schedule(calls, findings, schedule) }
+}
+
+// Each batch and each overlap is made in one step. A reread isn't made, so its original has to come
+// before whatever needed it.
+pub spec fn is_schedule(calls: [Call], findings: [Finding], schedule: Schedule) -> Bool {
+  steps = schedule.steps
+  meets_needs(calls, schedule) and every finding in findings {
+    every position in finding.calls {
+      max(position, finding.anchor) < calls.size and match finding.fix {
+        :batch | :overlap => steps[position] == steps[finding.anchor]
+        :reuse => every later in position + 1..calls.size {
+          if needs_directly(calls[later], calls[position]) { steps[finding.anchor] < steps[later] }
+        }
+      }
+    }
+  }
+}
+
+// Whether each call comes in a later step than all that it needs.
+pub spec fn meets_needs(calls: [Call], schedule: Schedule) -> Bool {
+  schedule.steps.size == calls.size and every later in 0..calls.size {
+    every earlier in 0..later {
+      if needs_directly(calls[later], calls[earlier]) {
+        schedule.steps[earlier] < schedule.steps[later]
+      }
+    }
+  }
+}

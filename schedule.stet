@@ -1,0 +1,132 @@
+// Proves that all of a report's fixes can be made together, by giving each call a step to be made
+// in. None of this is compiled.
+//
+// The log is split into stages wherever no batch or overlap reaches across. Within a stage, calls
+// go in order of their rounds. An overlap that begins a stage may mix rounds, but it needs nothing
+// from that stage, so it goes first.
+
+import ./call { Call }
+import ./findings { Finding, Verdict, are_advised }
+import ./needs { are_rounds }
+import ./rules { Schedule, is_redundant, is_schedule, needs_directly, was_ready }
+
+// The first call of the batch or overlap that a call is in, or else the call itself.
+pub spec fn leader(verdicts: [Verdict], at: Int) -> Int {
+  if verdicts.get(at) is some(:advise(advice)) and advice.fix is not :reuse {
+    advice.anchor
+  } else {
+    at
+  }
+}
+
+// Whether no batch or overlap has calls both before this position and from it on.
+pub spec fn begins_stage(verdicts: [Verdict], position: Int) -> Bool {
+  every at in max(position, 0)..verdicts.size { position <= leader(verdicts, at) }
+}
+
+pub spec fn goes_first(verdicts: [Verdict], at: Int) -> Bool {
+  verdicts.get(at) is some(:advise(advice))
+    and advice.fix is :overlap
+    and begins_stage(verdicts, advice.anchor)
+}
+
+// Whether each call can be made along with its leader.
+pub spec fn follow_leaders(calls: [Call], rounds: [Size], verdicts: [Verdict]) -> Bool {
+  rounds.size == calls.size and verdicts.size == calls.size and every at in 0..calls.size {
+    first = leader(verdicts, at)
+    first == at
+      or (0 <= first < at
+        and verdicts[first] == verdicts[at]
+        and if goes_first(verdicts, at) {
+          was_ready(calls, at, first)
+        } else {
+          rounds[first] == rounds[at]
+        })
+  }
+}
+
+// The position at which a call's stage begins.
+spec fn stage(verdicts: [Verdict], at: Int) -> Int {
+  decreases max(at, 0)
+  claim 0 <= result <= max(at, 0)
+  claim result == 0 or begins_stage(verdicts, result)
+  claim every position in result + 1..=at { not begins_stage(verdicts, position) }
+
+  if at <= 0 { 0 } else if begins_stage(verdicts, at) { at } else { stage(verdicts, at - 1) }
+}
+
+// A round is a Size, so a stage has room for any of them.
+spec fn step(rounds: [Size], verdicts: [Verdict], at: Int) -> Int {
+  stage(verdicts, at) * (1 << 57) + if goes_first(verdicts, at) { 0 } else { rounds.get(at) else 0 }
+}
+
+proof fn shares_leaders_step(calls: [Call], rounds: [Size], verdicts: [Verdict], at: Int) {
+  require follow_leaders(calls, rounds, verdicts), 0 <= at < calls.size
+  claim stage(verdicts, at) == stage(verdicts, leader(verdicts, at))
+  claim step(rounds, verdicts, at) == step(rounds, verdicts, leader(verdicts, at))
+}
+
+proof fn steps_rise(calls: [Call], rounds: [Size], verdicts: [Verdict], later: Int, earlier: Int) {
+  require follow_leaders(calls, rounds, verdicts), are_rounds(calls, rounds)
+  require 0 <= earlier < later < calls.size, needs_directly(calls[later], calls[earlier])
+  claim step(rounds, verdicts, earlier) < step(rounds, verdicts, later)
+
+  prove stage(verdicts, earlier) <= stage(verdicts, later)
+  prove if goes_first(verdicts, later) {
+    earlier < leader(verdicts, later) <= stage(verdicts, later)
+  }
+}
+
+// Whether there are steps that rise along each need, and that each call shares with its leader.
+pub spec fn has_steps(calls: [Call], verdicts: [Verdict]) -> Bool {
+  opaque
+
+  any schedule: Schedule { fits(calls, verdicts, schedule) }
+}
+
+pub spec fn fits(calls: [Call], verdicts: [Verdict], schedule: Schedule) -> Bool {
+  rules.meets_needs(calls, schedule) and every at in 0..calls.size {
+    0 <= leader(verdicts, at) <= at and schedule.steps[at] == schedule.steps[leader(verdicts, at)]
+  }
+}
+
+pub proof fn find_steps(calls: [Call], rounds: [Size], verdicts: [Verdict]) {
+  require follow_leaders(calls, rounds, verdicts), are_rounds(calls, rounds)
+  claim has_steps(calls, verdicts)
+
+  steps = range_list(0, calls.size).map(at => step(rounds, verdicts, at))
+  prove every later in 0..calls.size {
+    every earlier in 0..later {
+      if needs_directly(calls[later], calls[earlier]) { steps[earlier] < steps[later] }
+    }
+  } by {
+    steps_rise(calls, rounds, verdicts, later, earlier)
+  }
+
+  prove every at in 0..calls.size {
+    0 <= leader(verdicts, at) <= at and steps[at] == steps[leader(verdicts, at)]
+  } by {
+    shares_leaders_step(calls, rounds, verdicts, at)
+  }
+
+  prove fits(calls, verdicts, Schedule { steps })
+}
+
+pub proof fn steps_suit_findings(calls: [Call], verdicts: [Verdict], findings: [Finding]) {
+  require has_steps(calls, verdicts), verdicts.size == calls.size
+  require every finding in findings {
+    are_advised(verdicts, finding.calls, finding.fix, finding.anchor)
+  }
+
+  require every finding in findings {
+    if finding.fix is :reuse {
+      every at in finding.calls { is_redundant(calls, finding.anchor, at) }
+    }
+  }
+
+  claim rules.can_all_be_made(calls, findings)
+
+  prove every schedule: Schedule {
+    if fits(calls, verdicts, schedule) { is_schedule(calls, findings, schedule) }
+  }
+}
