@@ -150,12 +150,15 @@ pub fn analyze(log: [Call]) -> Report fails FinishedBeforeStart {
 pub fn Report.waste(self) -> Size { @findings.sum(finding => finding.saved.size) }
 
 // Every site that made a call, and what could be saved there, with the most wasteful first.
-pub fn Report.sites(self) -> List<Site> { sites.tally_sites(@calls, @links, @findings) }
+pub fn Report.sites(self) -> List<Site> {
+  claim rules.counts_every_site(@calls, result)
+
+  sites.tally_sites(@calls, @links, @findings)
+}
 
 // Fails with every limit that the log is over, if there are any.
 pub fn Report.check(self, limits: Budget) fails OverBudget {
-  claim succeeds
-    == limits.allows(@calls.size, @findings.sum(finding => finding.saved.size), @sites())
+  claim succeeds == rules.is_within(limits, @calls, @findings)
 
   breaches = limits.breaches(@calls.size, @waste(), @sites())
   if not breaches.is_empty() { fail OverBudget { breaches, report: "{self}" } }

@@ -1,8 +1,10 @@
 // The terms that the package's claims are written in. They're never compiled, and they call none of
 // the code that they judge.
 
+import ./budget { Budget }
 import ./call { Call }
 import ./findings { Finding }
+import ./sites { Site }
 
 pub spec fn is_ascending(positions: [Size]) -> Bool {
   every i in 0..positions.size {
@@ -185,4 +187,29 @@ pub spec fn meets_needs(calls: [Call], schedule: Schedule) -> Bool {
       }
     }
   }
+}
+
+pub spec fn calls_at(calls: [Call], site: Text) -> Int { calls.count(call => call.site == site) }
+
+// Whether the sites are those that made calls, each listed once and with its own count.
+pub spec fn counts_every_site(calls: [Call], sites: [Site]) -> Bool {
+  (every call in calls {
+    any site in sites { site.name == call.site }
+  })
+    and (every site in sites {
+      site.call_count == calls_at(calls, site.name) and site.call_count > 0
+    })
+    and every i in 0..sites.size {
+      every j in 0..i { sites[i].name != sites[j].name }
+    }
+}
+
+pub spec fn is_within(budget: Budget, calls: [Call], findings: [Finding]) -> Bool {
+  calls.size <= budget.max_calls
+    and (if budget.max_waste is some(limit) {
+      findings.sum(finding => finding.saved.size) <= limit
+    })
+    and (if budget.max_calls_per_site is some(limit) {
+      every call in calls { calls_at(calls, call.site) <= limit }
+    })
 }

@@ -3,6 +3,7 @@
 import ./call { Call }
 import ./findings { Finding, Fix }
 import ./links { Link }
+import ./rules { calls_at, counts_every_site }
 
 pub data Site { name: Text, call_count: Size, savings: List<Saving> }
 
@@ -20,6 +21,57 @@ pub fn Site.waste(self) -> Size { @savings.sum(saving => saving.round_trips) }
 
 // Returns every site that made a call, with the most wasteful first.
 pub fn tally_sites(calls: [Call], links: [List<Link>], findings: [Finding]) -> List<Site> {
+  claim counts_every_site(calls, result)
+
+  var sites = count_calls(calls)
+  for (name, _, _), saving in add_up_savings(calls, links, findings) {
+    invariant are_counted(calls, sites)
+
+    edit site = sites.get(name) else panic("each saved call is in the log")
+    site.savings.push(saving)
+  }
+
+  var ranked = sites.values()
+  prove counts_every_site(calls, ranked)
+  spec unsorted = ranked
+  for edit site in ranked { site.savings.sort_by(saving => -saving.round_trips) }
+  prove ranked.size == unsorted.size and every i in 0..ranked.size {
+    ranked[i].name == unsorted[i].name and ranked[i].call_count == unsorted[i].call_count
+  }
+
+  prove counts_every_site(calls, ranked)
+  ranked.sort_by(site => -site.waste())
+  ranked
+}
+
+// Returns the sites in the order of their first calls, with no savings yet.
+fn count_calls(calls: [Call]) -> Map<Text, Site> {
+  claim are_counted(calls, result)
+
+  var sites = Map<Text, Site>()
+  for position, call in calls {
+    invariant are_counted(calls[..position], sites)
+
+    edit site =
+      sites.get_or_insert_by(call.site, () => Site { name: call.site, call_count: 0, savings: [] })
+    site.call_count += 1
+  }
+
+  sites
+}
+
+spec fn are_counted(calls: [Call], sites: Map<Text, Site>) -> Bool {
+  (every call in calls { sites.has(call.site) }) and every name, site in sites {
+    site.name == name and site.call_count == calls_at(calls, name) and site.call_count > 0
+  }
+}
+
+// Returns the saving for each site, shape and fix.
+fn add_up_savings(
+  calls: [Call],
+  links: [List<Link>],
+  findings: [Finding],
+) -> Map<(Text, Text, Fix), Saving> {
   var savings = Map<(Text, Text, Fix), Saving>()
   for finding in findings {
     fix = finding.fix
@@ -40,22 +92,7 @@ pub fn tally_sites(calls: [Call], links: [List<Link>], findings: [Finding]) -> L
     }
   }
 
-  var sites = Map<Text, Site>()
-  for call in calls {
-    edit site =
-      sites.get_or_insert_by(call.site, () => Site { name: call.site, call_count: 0, savings: [] })
-    site.call_count += 1
-  }
-
-  for (name, _, _), saving in savings {
-    edit site = sites.get(name) else panic("each saved call is in the log")
-    site.savings.push(saving)
-  }
-
-  var ranked = sites.values()
-  for edit site in ranked { site.savings.sort_by(saving => -saving.round_trips) }
-  ranked.sort_by(site => -site.waste())
-  ranked
+  savings
 }
 
 fn related_sites(calls: [Call], links: [List<Link>], finding: Finding) -> Set<Text> {
