@@ -147,11 +147,17 @@ pub fn analyze(log: [Call]) -> Report fails FinishedBeforeStart {
 }
 
 // The round trips that all of the fixes would save together.
-pub fn Report.waste(self) -> Size { @findings.sum(finding => finding.saved.size) }
+pub fn Report.waste(self) -> Size {
+  claim result == rules.waste_of(@findings)
+
+  @findings.sum(finding => finding.saved.size)
+}
 
 // Every site that made a call, and what could be saved there, with the most wasteful first.
 pub fn Report.sites(self) -> List<Site> {
   claim rules.counts_every_site(@calls, result)
+  claim every site in result { rules.has_own_waste(@calls, @findings, site) }
+  claim rules.is_most_wasteful_first(result)
 
   sites.tally_sites(@calls, @links, @findings)
 }

@@ -204,11 +204,32 @@ pub spec fn counts_every_site(calls: [Call], sites: [Site]) -> Bool {
     }
 }
 
+pub spec fn waste_of(findings: [Finding]) -> Int { findings.sum(finding => finding.saved.size) }
+
+// How many of these calls were made at a site.
+pub spec fn count_at(calls: [Call], positions: [Size], site: Text) -> Int {
+  positions.count(position => position < calls.size and calls[position].site == site)
+}
+
+pub spec fn waste_at(calls: [Call], findings: [Finding], site: Text) -> Int {
+  findings.sum(finding => count_at(calls, finding.saved, site))
+}
+
+pub spec fn listed_waste(site: Site) -> Int { site.savings.sum(saving => saving.round_trips) }
+
+pub spec fn has_own_waste(calls: [Call], findings: [Finding], site: Site) -> Bool {
+  listed_waste(site) == waste_at(calls, findings, site.name)
+}
+
+pub spec fn is_most_wasteful_first(sites: [Site]) -> Bool {
+  every i in 0..sites.size {
+    every j in 0..i { listed_waste(sites[i]) <= listed_waste(sites[j]) }
+  }
+}
+
 pub spec fn is_within(budget: Budget, calls: [Call], findings: [Finding]) -> Bool {
   calls.size <= budget.max_calls
-    and (if budget.max_waste is some(limit) {
-      findings.sum(finding => finding.saved.size) <= limit
-    })
+    and (if budget.max_waste is some(limit) { waste_of(findings) <= limit })
     and (if budget.max_calls_per_site is some(limit) {
       every call in calls { calls_at(calls, call.site) <= limit }
     })

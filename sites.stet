@@ -3,7 +3,10 @@
 import ./call { Call }
 import ./findings { Finding, Fix }
 import ./links { Link }
-import ./rules { calls_at, counts_every_site }
+import ./rules {
+  calls_at, count_at, counts_every_site, has_own_waste, is_most_wasteful_first, listed_waste,
+  waste_at,
+}
 
 pub data Site { name: Text, call_count: Size, savings: List<Saving> }
 
@@ -17,15 +20,25 @@ pub data Saving {
   related_sites: Set<Text>,
 }
 
-pub fn Site.waste(self) -> Size { @savings.sum(saving => saving.round_trips) }
+pub fn Site.waste(self) -> Size {
+  claim result == listed_waste(self)
+
+  @savings.sum(saving => saving.round_trips)
+}
 
 // Returns every site that made a call, with the most wasteful first.
 pub fn tally_sites(calls: [Call], links: [List<Link>], findings: [Finding]) -> List<Site> {
   claim counts_every_site(calls, result)
+  claim every site in result { has_own_waste(calls, findings, site) }
+  claim is_most_wasteful_first(result)
 
   var sites = count_calls(calls)
-  for (name, _, _), saving in add_up_savings(calls, links, findings) {
+  savings = add_up_savings(calls, links, findings)
+  for (name, _, _), saving in savings {
     invariant are_counted(calls, sites)
+    invariant every key, site in sites {
+      listed_waste(site) + saved_at(_rest.entry_list(), key) == saved_at(savings.entry_list(), key)
+    }
 
     edit site = sites.get(name) else panic("each saved call is in the log")
     site.savings.push(saving)
@@ -47,6 +60,7 @@ pub fn tally_sites(calls: [Call], links: [List<Link>], findings: [Finding]) -> L
 // Returns the sites in the order of their first calls, with no savings yet.
 fn count_calls(calls: [Call]) -> Map<Text, Site> {
   claim are_counted(calls, result)
+  claim every _, site in result { site.savings.size == 0 }
 
   var sites = Map<Text, Site>()
   for position, call in calls {
@@ -72,11 +86,24 @@ fn add_up_savings(
   links: [List<Link>],
   findings: [Finding],
 ) -> Map<(Text, Text, Fix), Saving> {
+  claim every name: Text {
+    saved_at(result.entry_list(), name) == waste_at(calls, findings, name)
+  }
+
   var savings = Map<(Text, Text, Fix), Saving>()
-  for finding in findings {
+  for done, finding in findings {
+    invariant every name: Text {
+      saved_at(savings.entry_list(), name) == waste_at(calls, findings[..done], name)
+    }
+
     fix = finding.fix
     related = related_sites(calls, links, finding)
     for index, position in finding.saved {
+      invariant every name: Text {
+        saved_at(savings.entry_list(), name)
+          == waste_at(calls, findings[..done], name) + count_at(calls, finding.saved[..index], name)
+      }
+
       call = calls[position]
       edit saving = savings.get_or_insert_by((call.site, call.shape, fix), () => Saving {
         fix,
@@ -93,6 +120,10 @@ fn add_up_savings(
   }
 
   savings
+}
+
+spec fn saved_at(savings: [MapEntry<(Text, Text, Fix), Saving>], site: Text) -> Int {
+  savings.sum(entry => if entry.key.0 == site { entry.value.round_trips } else { 0 })
 }
 
 fn related_sites(calls: [Call], links: [List<Link>], finding: Finding) -> Set<Text> {
