@@ -45,6 +45,9 @@ pub fn analyze(log: [Call]) -> Report fails FinishedBeforeStart {
 
   claim if succeeds { rules.keeps_tied_calls(result.calls, log) }
 
+  // Each argument that an earlier call returned is linked to the first such call, and no other is.
+  claim if succeeds { rules.are_all_linked(result.calls, result.links) }
+
   // A read is never called redundant if a write to the same data came between.
   claim if succeeds {
     every finding in result.findings {

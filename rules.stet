@@ -4,6 +4,7 @@
 import ./budget { Budget }
 import ./call { Call }
 import ./findings { Finding }
+import ./links { Link }
 import ./sites { Site }
 
 pub spec fn is_ascending(positions: [Size]) -> Bool {
@@ -89,6 +90,33 @@ pub spec fn is_in_start_order(calls: [Call]) -> Bool {
 // Whether the calls that started at the same time are in the order that the log had them.
 pub spec fn keeps_tied_calls(calls: [Call], log: [Call]) -> Bool {
   keeps_ties(calls, log, (a, b) => a.start < b.start)
+}
+
+pub spec fn are_all_linked(calls: [Call], links: [List<Link>]) -> Bool {
+  links.size == calls.size
+    and every position in 0..calls.size { are_links(calls, position, links[position]) }
+}
+
+pub spec fn are_links(calls: [Call], position: Int, links: [Link]) -> Bool {
+  0 <= position < calls.size
+    and (every link in links {
+      calls[position].arguments.has(link.key)
+        and link.supplier < position
+        and is_first_to_return(calls, link.supplier, link.key)
+    })
+    and every key in calls[position].arguments {
+      every earlier in 0..position {
+        if calls[earlier].returned_keys.has(key) {
+          any link in links { link.key == key }
+        }
+      }
+    }
+}
+
+pub spec fn is_first_to_return(calls: [Call], position: Size, key: Str) -> Bool {
+  position < calls.size
+    and calls[position].returned_keys.has(key)
+    and every earlier in 0..position { not calls[earlier].returned_keys.has(key) }
 }
 
 // A call may have taken an argument from an earlier result, and it can't be reordered with an
