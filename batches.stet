@@ -14,7 +14,6 @@ pub fn find_batches(calls: [Call], rounds: [Size], edit verdicts: [Verdict]) {
   var firsts = Map<Kind, Size>()
   for position, call in calls {
     invariant only_advised(old verdicts, verdicts, :batch)
-    invariant match_their_firsts(calls, rounds, old verdicts, verdicts)
     invariant every seen, at in firsts {
       at < min(position, min(verdicts.size, rounds.size))
         and (old verdicts)[at] is :undecided

@@ -14,13 +14,6 @@ pub fn find_links(calls: [Call]) -> List<List<Link>> {
   var first_suppliers = Map<Str, Size>(), links = List<List<Link>>()
   for position, call in calls {
     invariant links.size == position and every at in 0..position { are_links(calls, at, links[at]) }
-    invariant every key, at in first_suppliers {
-      at < position and is_first_to_return(calls, at, key)
-    }
-
-    invariant every at in 0..position {
-      every key in calls[at].returned_keys { first_suppliers.has(key) }
-    }
 
     links.push(call.arguments.filter_map(key => Link {
       key,

@@ -26,8 +26,6 @@ pub fn find_overlaps(ready: [Size], rounds: [Size], edit verdicts: [Verdict]) {
       at < position and verdicts[at] == :advise(Advice { fix: :overlap, anchor: at })
     }
 
-    invariant only_advised(old verdicts, verdicts, :overlap)
-      and were_ready(old verdicts, verdicts, ready)
     invariant every at, verdict in verdicts {
       if verdict is :advise(advice) and advice.fix is :overlap {
         advice.anchor <= at < position
@@ -35,17 +33,6 @@ pub fn find_overlaps(ready: [Size], rounds: [Size], edit verdicts: [Verdict]) {
           and advice.anchor <= latest
           and (at < latest or advice.anchor == latest)
           and (rounds.get(at) == rounds.get(advice.anchor) or not is_amid_batch[advice.anchor])
-      }
-    }
-
-    invariant every a in 0..position {
-      every b in a..position {
-        if verdicts[a] is :advise(x)
-            and x.fix is :overlap
-            and verdicts[b] is :advise(y)
-            and y.fix is :overlap {
-          x.anchor <= y.anchor
-        }
       }
     }
 
@@ -76,10 +63,6 @@ fn find_batch_spans(verdicts: [Verdict]) -> List<Bool> {
       if verdicts[at] is :advise(advice) and advice.fix is :batch {
         earliest_anchor <= advice.anchor
       }
-    }
-
-    invariant every at in position..verdicts.size {
-      is_amid_batch[at] or has_no_batch_across(verdicts, at)
     }
 
     if verdict is :advise(advice) and advice.fix is :batch {

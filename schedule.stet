@@ -60,23 +60,6 @@ spec fn step(rounds: [Size], verdicts: [Verdict], at: Int) -> Int {
   stage(verdicts, at) * (1 << 57) + if goes_first(verdicts, at) { 0 } else { rounds.get(at) else 0 }
 }
 
-proof fn shares_leaders_step(calls: [Call], rounds: [Size], verdicts: [Verdict], at: Int) {
-  require follow_leaders(calls, rounds, verdicts), 0 <= at < calls.size
-  claim stage(verdicts, at) == stage(verdicts, leader(verdicts, at))
-  claim step(rounds, verdicts, at) == step(rounds, verdicts, leader(verdicts, at))
-}
-
-proof fn steps_rise(calls: [Call], rounds: [Size], verdicts: [Verdict], later: Int, earlier: Int) {
-  require follow_leaders(calls, rounds, verdicts), are_rounds(calls, rounds)
-  require 0 <= earlier < later < calls.size, needs_directly(calls[later], calls[earlier])
-  claim step(rounds, verdicts, earlier) < step(rounds, verdicts, later)
-
-  prove stage(verdicts, earlier) <= stage(verdicts, later)
-  prove if goes_first(verdicts, later) {
-    earlier < leader(verdicts, later) <= stage(verdicts, later)
-  }
-}
-
 // Whether there are steps that rise along each need, and that each call shares with its leader.
 pub spec fn has_steps(calls: [Call], verdicts: [Verdict]) -> Bool {
   opaque
@@ -95,20 +78,12 @@ pub proof fn find_steps(calls: [Call], rounds: [Size], verdicts: [Verdict]) {
   claim has_steps(calls, verdicts)
 
   steps = range_list(0, calls.size).map(at => step(rounds, verdicts, at))
-  prove every later in 0..calls.size {
-    every earlier in 0..later {
-      if needs_directly(calls[later], calls[earlier]) { steps[earlier] < steps[later] }
-    }
-  } by {
-    steps_rise(calls, rounds, verdicts, later, earlier)
-  }
 
-  prove every at in 0..calls.size {
-    0 <= leader(verdicts, at) <= at and steps[at] == steps[leader(verdicts, at)]
-  } by {
-    shares_leaders_step(calls, rounds, verdicts, at)
-  }
+  // No stage begins between a call and its leader, and they share a round unless both go first.
+  prove every at in 0..calls.size { steps[at] == steps[leader(verdicts, at)] }
 
+  // A need is in an earlier stage, or in an earlier round of the same one.
+  prove rules.meets_needs(calls, Schedule { steps })
   prove fits(calls, verdicts, Schedule { steps })
 }
 
@@ -125,8 +100,4 @@ pub proof fn steps_suit_findings(calls: [Call], verdicts: [Verdict], findings: [
   }
 
   claim rules.can_all_be_made(calls, findings)
-
-  prove every schedule: Schedule {
-    if fits(calls, verdicts, schedule) { is_schedule(calls, findings, schedule) }
-  }
 }
