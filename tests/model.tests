@@ -171,6 +171,12 @@ test "each fix saves what it says, and no call is counted twice" (seed: u64) {
   })
 }
 
+test "findings are in the order of their first calls" (seed: u64) {
+  on_random_reports(seed, report => {
+    expect report.findings.map(finding => finding.calls[0]).is_sorted()
+  })
+}
+
 test "with every fix made at once, no call waits for itself" (seed: u64) {
   on_random_reports(seed, report => {
     var labels = positions(report.calls.size)
