@@ -82,13 +82,34 @@ A `Budget` has `max_calls`, and may have `max_calls_per_site` and `max_waste`. S
 A million calls take one to four seconds.
 
 ## What's proved
-These hold for every report. The claims are in [roundtrips.stet](roundtrips.stet), and their terms are in [rules.stet](rules.stet).
-- A read is only called redundant if it's identical to an earlier one, and no write to its tables came between them or overlapped either.
-- No call in a batch or an overlap needs another in it, directly or by way of other calls. A call needs an earlier one that returned one of its arguments, or that touched its tables if either is a write.
-- No call is in two findings, or is counted twice in one.
-- Only reads are called waste.
-- The report has exactly the calls that it was given, and a log is refused only if a call finished before it started.
-- `check` passes exactly when the calls, the waste and each site's count are within their limits. Counting the calls at each site is only tested.
+These hold for every report. The claims are in [roundtrips.stet](roundtrips.stet), and their terms are in [rules.stet](rules.stet). A call *needs* an earlier one that returned one of its arguments, or that touched its tables if either is a write.
+
+**The advice is safe.**
+- A read is only called redundant if it's identical to an earlier one, and no write to its tables came between them or overlapped either. That earlier read is never called redundant itself, so it's still made.
+- A batch's calls share a site, a shape and tables, and no write to those tables came among them.
+- No call in a batch or an overlap needs another in it, directly or by way of other calls. All that an overlap's later calls need was over when its first one started.
+- Only reads are called waste, and never one that overlapped a write to its tables.
+- All of the fixes can be made together. There's an order in which each batch and each overlap is one step, every call comes after all that it needs, and a reused result arrives before any call that needed the reread.
+
+**The numbers are right.**
+- A reuse saves each of its calls, and a batch all but its first. An overlap saves only calls that waited for another in it, and exactly one fewer than the most of its calls that ran one after another.
+- No call is in two findings, or is counted twice in one. `waste()` is the total of the findings' savings.
+- `sites()` lists each site that made a call once, with its own number of calls and its own total of waste, and the most wasteful first.
+- `check` passes exactly when the number of calls, the waste that was found and the number of calls at each site are within their limits.
+
+**The log is read as it was given.**
+- The report has exactly the calls that it was given, in order of start time, and ties keep their order. A log is refused exactly when a call finished before it started.
+- Each argument that an earlier call returned is linked to the first call that did, and there are no other links.
+
+The proofs stop at the log, so they know nothing of a need or a write that wasn't recorded. They don't show that the package never panics, or how long it takes.
 
 ## What's only tested
-A report with no findings would satisfy the first four of those. That the waste is found, that each fix saves what it says, that all of the fixes can be made together, the links and the totals by site are tested by examples, and against a plain model on random logs. The report's text is tested by examples, and a script runs logs of 200,000 calls.
+**That the waste is found.** A report with no findings would satisfy all of the above, and pass any `max_waste`. Random logs of up to 80 calls are checked against a plain model, which says exactly which reuses, batches and overlaps there should be. Some needless waits are known to be missed, where calls already run side by side or amid a batch ([NOTES.md](NOTES.md)). The limits on calls don't depend on what's found.
+
+These are checked on random logs too:
+- With every fix made, a program that's run against a pretend backend sees the same data. If its calls were made in turn, it makes exactly `waste()` fewer round trips.
+- How a site's waste is split by fix and shape, and the sites that each saving points to.
+- The order of the findings, of a call's links, of a site's savings, and of sites whose waste is equal.
+- The sites that `OverBudget` names, and their counts.
+
+The other details of a failure, the report's text and `without_echoes` are tested by examples, and a script runs logs of 200,000 calls.
