@@ -1,5 +1,13 @@
-import roundtrips { Finding, analyze }
+import roundtrips { Call, Finding, analyze }
 import ./logs { during, get, groups, in_turn, put }
+
+// The site of each wait that an overlap would save.
+fn waiting_sites(log: [Call]) -> List<Text> {
+  report = analyze(log)
+  report.findings
+    .filter(finding => finding.fix is :overlap)
+    .flat_map(finding => finding.saved.map(at => report.calls[at].site))
+}
 
 test "independent reads that were made in turn could be started together" {
   report = analyze(in_turn([get("user"), get("cart"), get("ads")]))
@@ -76,23 +84,25 @@ test "reads in one round can be started together amid a batch" {
   expect groups(:overlap, in_turn(log)) == [[1, 2]]
 }
 
-test "a read only joins the latest run, so a wait for an earlier one can be missed" {
+test "a wait is found while another task follows a chain" {
   log = [
     during(0, 5, get("session", "", "user:7")),
-    during(0, 10, get("ads")),
-    during(5, 99, get("user", "user:7")),
-    during(10, 20, get("news")),
+    during(0, 100, get("ads")),
+    during(5, 101, get("user", "user:7")),
+    during(100, 200, get("news")),
   ]
 
-  expect analyze(log).findings == []
-  expect groups(:overlap, [log[0], log[1], log[3]]) == [[0, 1, 2]]
+  expect waiting_sites(log) == ["news"]
 }
 
-test "a wait can be missed amid a batch too, and comes to light once the batch is made" {
-  session = get("session", "", "cart:1")
-  log = [session, get("users", "user:1"), get("cart", "cart:1"), get("ads"), get("users", "user:2")]
-  expect groups(:overlap, in_turn(log)) == []
+test "a wait is found amid a batch, if the read could start before the batch" {
+  log = [
+    get("session", "", "cart:1"),
+    get("users", "user:1"),
+    get("cart", "cart:1"),
+    get("ads"),
+    get("users", "user:2"),
+  ]
 
-  fixed = [session, get("users", "user:1 user:2"), get("cart", "cart:1"), get("ads")]
-  expect groups(:overlap, in_turn(fixed)) == [[0, 1], [2, 3]]
+  expect waiting_sites(in_turn(log)) == ["ads"]
 }
