@@ -4,7 +4,7 @@ import roundtrips { Call, Fix, Link, Report, analyze }
 import ./logs { in_turn }
 import ./plain {
   all_needs, last_asked, longest_chains, most_in_turn, new_reads, positions, was_ready,
-  saw_same_data, with_fix,
+  saw_same_data, with_fix, is_before, started_with,
 }
 import ./random_logs { on_random_reports }
 
@@ -138,20 +138,30 @@ test "the overlaps are exactly the runs of ready reads that have a wait in them"
   })
 }
 
-// This asks what a user would, and knows nothing of runs. It doesn't look back past a read that's
-// amid a batch, where a wait can be missed (NOTES.md).
-test "of calls made in turn, no two that could start together are both missed" (seed: u64) {
-  on_random_reports(seed, original => {
-    report = analyze(in_turn(original.calls)) catch e { panic("{e}") }
-    overlapped = with_fix(report, :overlap).flat_map(finding => finding.calls)
-    reads = unbatched_reads(report)
-    for index, later in reads {
-      if overlapped.has(later) { continue }
-      for earlier in reverse reads[..index] {
-        if is_amid_batch(report, earlier) { break }
-        expect overlapped.has(earlier) or not was_ready(report.calls, later, earlier)
-      }
+// This asks what a user would, and knows nothing of how overlaps are chosen.
+fn expect_no_needless_wait(report: Report) {
+  calls = report.calls
+  chains = longest_chains(calls)
+  reused = with_fix(report, :reuse).flat_map(finding => finding.calls)
+  moved = with_fix(report, :overlap).flat_map(finding => finding.calls[1..].map(at => at))
+  left = unbatched_reads(report).filter(at => not moved.has(at))
+  for later in left {
+    wave = started_with(calls, later).filter(at => not reused.has(at))
+    if not wave.all(at => left.has(at)) { continue }
+
+    for earlier in left.filter(at => is_before(calls, at, later)) {
+      expect not wave.all(at => {
+        was_ready(calls, at, earlier)
+          and (chains[at] == chains[earlier] or not is_amid_batch(report, earlier))
+      })
     }
+  }
+}
+
+test "no reads are left waiting for one that they could all start with" (seed: u64) {
+  on_random_reports(seed, report => {
+    expect_no_needless_wait(report)
+    expect_no_needless_wait(analyze(in_turn(report.calls)) catch e { panic("{e}") })
   })
 }
 

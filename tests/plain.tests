@@ -73,6 +73,12 @@ pub fn was_ready(calls: [Call], at: Int, other: Int) -> Bool {
   positions(at).all(i => not needs_directly(calls, at, i) or is_before(calls, i, other))
 }
 
+// A call and those that were started with it, which is to say after the same calls were over.
+pub fn started_with(calls: [Call], at: Int) -> List<Int> {
+  all = positions(calls.size)
+  all.filter(other => all.all(i => is_before(calls, i, at) == is_before(calls, i, other)))
+}
+
 pub fn longest_chains(calls: [Call]) -> List<Int> {
   var chains = List<Int>()
   for at in 0..calls.size {
