@@ -5,7 +5,6 @@
 - **Which result supplied an argument, if several had it?** The log can't say, so a call is taken to need all of them. That includes a result that only echoes its own argument, since a filter's result looks just like that. This can hide a saving, but never invents one.
 - **Should writes be batched?** The spec speaks of fetches and reads, and moving a write can change what a failure leaves behind. So no write is ever called waste, though each counts toward the budget.
 - **Is starting two calls together a saved round trip?** It's counted as one, since the caller waits once and not twice. The backend still gets both calls.
-- **Must every needless wait be found?** It's taken that it needn't. Reads are split into runs in the order that they started, and a read can only join the latest run. So its wait is missed if a read that it can't start with came between, and that one either ran beside it or was amid a batch. The last two tests in tests/overlaps.tests show this. Finding more would raise the waste that existing budgets are set on.
 
 ## Rules that must always hold
 1. A repeated read is never called redundant if a write to the same data came between.
@@ -23,4 +22,5 @@
 - A call goes to the first fix that can take it, in the order reuse, batch, overlap. So making the fixes can bring more to light, such as a batch that could overlap another read.
 - Reads share a batch only if their longest chains of needs are equally long, so a tree is batched a level at a time. A batch never reaches across a write to its tables.
 - Between a batch's first and last calls, reads are overlapped only if their chains are equally long too.
+- A read that could start with any of several is told to start with the first of them to end, preferring one that isn't amid a batch.
 - An overlap's saving is counted at the site of each call that waited.

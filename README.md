@@ -104,7 +104,7 @@ These hold for every report. The claims are in [roundtrips.stet](roundtrips.stet
 The proofs stop at the log, so they know nothing of a need or a write that wasn't recorded. They don't show that the package never panics, or how long it takes.
 
 ## What's only tested
-**That the waste is found.** A report with no findings would satisfy all of the above, and pass any `max_waste`. Random logs of up to 80 calls are checked against a plain model, which says exactly which reuses, batches and overlaps there should be. Some needless waits are known to be missed, where calls already run side by side or amid a batch ([NOTES.md](NOTES.md)). The limits on calls don't depend on what's found.
+**That the waste is found.** A report with no findings would satisfy all of the above, and pass any `max_waste`. Random logs of up to 80 calls are checked against a plain model, which says exactly which reuses, batches and overlaps there should be. The limits on calls don't depend on what's found.
 
 These are checked on random logs too:
 - With every fix made, a program that's run against a pretend backend sees the same data. If its calls were made in turn, it makes exactly `waste()` fewer round trips.

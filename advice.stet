@@ -32,7 +32,7 @@ pub fn find_verdicts(calls: [Call], ends: [Size]) -> List<Verdict> {
   // A call goes to the first of these that can save it, since an earlier fix saves more work.
   var verdicts = rereads.find_rereads(calls, versions.find_versions(calls, ends))
   batches.find_batches(calls, rounds, edit verdicts)
-  overlaps.find_overlaps(needs.find_ready_positions(calls, ends), rounds, edit verdicts)
+  overlaps.find_overlaps(ends, needs.find_ready_positions(calls, ends), rounds, edit verdicts)
   proof schedule.find_steps(calls, rounds, verdicts)
   verdicts
 }

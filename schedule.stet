@@ -1,9 +1,9 @@
 // Proves that all of a report's fixes can be made together, by giving each call a step to be made
 // in. None of this is compiled.
 //
-// The log is split into stages wherever no batch or overlap reaches across. Within a stage, calls
-// go in order of their rounds. An overlap that begins a stage may mix rounds, but it needs nothing
-// from that stage, so it goes first.
+// The log is split into stages wherever no batch reaches across, and each call is made in the stage
+// of its leader. Within a stage, calls go in order of their rounds. An overlap that begins a stage
+// may mix rounds, but it needs nothing from that stage, so it goes first.
 
 import ./call { Call }
 import ./findings { Finding, Verdict, are_advised }
@@ -19,9 +19,11 @@ pub spec fn leader(verdicts: [Verdict], at: Int) -> Int {
   }
 }
 
-// Whether no batch or overlap has calls both before this position and from it on.
+// Whether no batch has calls both before this position and from it on.
 pub spec fn begins_stage(verdicts: [Verdict], position: Int) -> Bool {
-  every at in max(position, 0)..verdicts.size { position <= leader(verdicts, at) }
+  every at in max(position, 0)..verdicts.size {
+    if verdicts[at] is :advise(advice) and advice.fix is :batch { position <= advice.anchor }
+  }
 }
 
 pub spec fn goes_first(verdicts: [Verdict], at: Int) -> Bool {
@@ -37,11 +39,9 @@ pub spec fn follow_leaders(calls: [Call], rounds: [Size], verdicts: [Verdict]) -
     first == at
       or (0 <= first < at
         and verdicts[first] == verdicts[at]
-        and if goes_first(verdicts, at) {
-          was_ready(calls, at, first)
-        } else {
-          rounds[first] == rounds[at]
-        })
+        and (goes_first(verdicts, at) or rounds[first] == rounds[at])
+        and verdicts[at] is :advise(advice)
+        and (advice.fix is :batch or was_ready(calls, at, first)))
   }
 }
 
@@ -57,7 +57,8 @@ spec fn stage(verdicts: [Verdict], at: Int) -> Int {
 
 // A round is a Size, so a stage has room for any of them.
 spec fn step(rounds: [Size], verdicts: [Verdict], at: Int) -> Int {
-  stage(verdicts, at) * (1 << 57) + if goes_first(verdicts, at) { 0 } else { rounds.get(at) else 0 }
+  stage(verdicts, leader(verdicts, at)) * (1 << 57)
+    + if goes_first(verdicts, at) { 0 } else { rounds.get(at) else 0 }
 }
 
 // Whether there are steps that rise along each need, and that each call shares with its leader.
@@ -79,7 +80,7 @@ pub proof fn find_steps(calls: [Call], rounds: [Size], verdicts: [Verdict]) {
 
   steps = range_list(0, calls.size).map(at => step(rounds, verdicts, at))
 
-  // No stage begins between a call and its leader, and they share a round unless both go first.
+  // A call shares a round with its leader, unless both go first.
   prove every at in 0..calls.size { steps[at] == steps[leader(verdicts, at)] }
 
   // A need is in an earlier stage, or in an earlier round of the same one.

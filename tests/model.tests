@@ -119,22 +119,30 @@ fn is_amid_batch(report: Report, at: Int) -> Bool {
     .any(batch => batch.calls.any(i => i < at) and batch.calls.any(i => i > at))
 }
 
-test "the overlaps are exactly the runs of ready reads that have a wait in them" (seed: u64) {
+// How many calls had started by the time that this one was over.
+fn started_by_end(calls: [Call], at: Int) -> Int {
+  positions(calls.size).count(other => not is_before(calls, at, other))
+}
+
+test "a read starts with the first to end of those that it needn't have waited for" (seed: u64) {
   on_random_reports(seed, report => {
     calls = report.calls
     chains = longest_chains(calls)
-    var runs = List<List<Size>>()
+    var overlaps = Map<Int, List<Size>>()
     for at in unbatched_reads(report) {
-      can_join = runs.last() is some(run)
-        and was_ready(calls, at, run[0])
-        and (chains[at] == chains[run[0]] or not is_amid_batch(report, run[0]))
+      anchor = overlaps.keys()
+        .filter(other => {
+          is_before(calls, other, at)
+            and was_ready(calls, at, other)
+            and (chains[at] == chains[other] or not is_amid_batch(report, other))
+        })
+        .min_by(other => (is_amid_batch(report, other), started_by_end(calls, other)))
 
-      if not can_join { runs.push([]) }
-      runs[runs.size - 1].push(at)
+      overlaps.get_or_insert(anchor else at, []).push(at)
     }
 
     expect with_fix(report, :overlap).map(finding => finding.calls)
-      == runs.filter(run => most_in_turn(calls, run) > 1)
+      == overlaps.values().filter(members => members.size > 1)
   })
 }
 

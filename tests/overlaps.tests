@@ -27,7 +27,7 @@ test "two waves of reads waste one round trip, and the fix is for all of them" {
   ]
 
   expect analyze(log).findings
-    == [Finding { fix: :overlap, anchor: 0, calls: [0, 1, 2, 3], saved: [2] }]
+    == [Finding { fix: :overlap, anchor: 0, calls: [0, 2, 3], saved: [2] }]
 }
 
 test "a slow read doesn't hide the waiting beside it" {
@@ -37,7 +37,7 @@ test "a slow read doesn't hide the waiting beside it" {
 
 test "a read isn't started with the one that supplies it" {
   log = [get("session", "", "user:7"), get("user", "user:7"), get("cart", "user:7"), get("ads")]
-  expect groups(:overlap, in_turn(log)) == [[1, 2, 3]]
+  expect groups(:overlap, in_turn(log)) == [[0, 3], [1, 2]]
 }
 
 test "a read isn't started with one that it needs by way of a write" {
@@ -75,8 +75,12 @@ test "reads aren't started together if a batch has to come between them" {
     get("users", "user:2"),
   ]
 
-  report = analyze(in_turn(log))
-  expect report.findings == [Finding { fix: :batch, anchor: 1, calls: [1, 4], saved: [4] }]
+  batch = Finding { fix: :batch, anchor: 1, calls: [1, 4], saved: [4] }
+  expect analyze(in_turn(log)).findings
+    == [Finding { fix: :overlap, anchor: 0, calls: [0, 3], saved: [3] }, batch]
+
+  // Here the owner has no read before the batch to start with.
+  expect analyze(in_turn([put("search", "", "user:1")] + log[1..])).findings == [batch]
 }
 
 test "reads in one round can be started together amid a batch" {
