@@ -110,3 +110,23 @@ test "a wait is found amid a batch, if the read could start before the batch" {
 
   expect waiting_sites(in_turn(log)) == ["ads"]
 }
+
+test "moving a read saves nothing if it was started with a call that had to wait" {
+  session = during(0, 10, get("session", "", "user:7"))
+  ads = during(10, 20, get("ads"))
+  other = during(10, 20, each(get("user", "user:7"), put("visits", "user:7")))
+  expect analyze([session, ads, other]).findings == []
+  expect analyze([session, other, ads]).findings == []
+}
+
+test "reads that were started together save one wait, though each could move elsewhere" {
+  log = [
+    during(0, 10, get("session", "", "user:7")),
+    during(10, 20, get("user", "user:7")),
+    during(20, 30, get("ads")),
+    during(20, 30, get("cart", "user:7")),
+  ]
+
+  expect analyze(log).findings
+    == [Finding { fix: :overlap, anchor: 1, calls: [1, 2, 3], saved: [2] }]
+}
