@@ -89,6 +89,19 @@ pub fn analyze(log: [Call]) -> Report fails FinishedBeforeStart {
     }
   }
 
+  // An overlap does away with each wait that it counts, and leaves no call behind to make it
+  // anyway.
+  claim if succeeds {
+    every finding in result.findings {
+      if finding.fix is :overlap {
+        every position in finding.calls {
+          position == finding.anchor
+            or rules.leaves_none_waiting(result.calls, result.findings, finding, position)
+        }
+      }
+    }
+  }
+
   // Only reads that overlapped no write to their data are moved or dropped.
   claim if succeeds {
     every finding in result.findings {

@@ -166,6 +166,25 @@ pub spec fn all_waited(calls: [Call], group: [Size], saved: [Size]) -> Bool {
   }
 }
 
+// Whether two calls were started together, which is to say after the same calls were over.
+pub spec fn started_together(calls: [Call], a: Int, b: Int) -> Bool {
+  every other in 0..calls.size { is_before(calls, other, a) == is_before(calls, other, b) }
+}
+
+// Whether a fix that takes this call leaves none of those that it was started with to wait.
+pub spec fn leaves_none_waiting(
+  calls: [Call],
+  findings: [Finding],
+  finding: Finding,
+  position: Int,
+) -> Bool {
+  every other in 0..calls.size {
+    if started_together(calls, position, other) and is_still_made(findings, other) {
+      finding.calls.has(other)
+    }
+  }
+}
+
 pub spec fn is_most_in_turn(calls: [Call], group: [Size], count: Int) -> Bool {
   opaque
 

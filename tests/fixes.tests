@@ -3,8 +3,8 @@
 
 import random
 import roundtrips { Call, Report, analyze }
-import ./logs { get, in_turn, put }
-import ./plain { needs_directly, positions, writes_data_of }
+import ./logs { during, get, in_turn, put }
+import ./plain { needs_directly, positions, with_fix, writes_data_of }
 import ./random_logs { on_random_reports }
 
 // One thing that the fixed program does. It sends its calls together, unless it reuses a result.
@@ -77,6 +77,37 @@ test "calls that were made in turn take exactly the reported waste fewer round t
   on_random_reports(seed, original => {
     report = analyze(in_turn(original.calls)) catch e { panic("{e}") }
     expect run_fixed(report, edit rng) == report.calls.size - report.waste()
+  })
+}
+
+// Has one caller start a few calls at a time, and wait for all of them before it goes on.
+fn in_waves(calls: [Call], edit rng: random.Rng) -> List<Call> {
+  var log = List<Call>(), start = 0
+  for call in calls {
+    if rng.below(2) == 0 { start += 10 }
+    log.push(during(start, start + 1 + rng.below(10), call))
+  }
+
+  log
+}
+
+test "a caller that makes its calls in waves waits less by exactly what the overlaps save" (
+  seed: u64,
+) {
+  var rng = random.new(seed)
+  on_random_reports(seed, original => {
+    report = analyze(in_waves(original.calls, edit rng)) catch e { panic("{e}") }
+    reused = with_fix(report, :reuse).flat_map(finding => finding.calls)
+    made = positions(report.calls.size).filter(at => not reused.has(at))
+    var starts = report.calls.map(call => call.start)
+    waits_before = Set.of(made.map(at => starts[at])).size
+    overlaps = with_fix(report, :overlap)
+    for finding in overlaps {
+      for at in finding.calls { starts[at] = starts[finding.anchor] }
+    }
+
+    waits_after = Set.of(made.map(at => starts[at])).size
+    expect waits_before - waits_after == overlaps.sum(finding => finding.saved.size)
   })
 }
 
