@@ -22,5 +22,6 @@
 - A call goes to the first fix that can take it, in the order reuse, batch, overlap. So making the fixes can bring more to light, such as a batch that could overlap another read.
 - Reads share a batch only if their longest chains of needs are equally long, so a tree is batched a level at a time. A batch never reaches across a write to its tables.
 - Between a batch's first and last calls, reads are overlapped only if their chains are equally long too.
-- A read that could start with any of several is told to start with the first of them to end, preferring one that isn't amid a batch.
+- Calls were started together if no call ended between their starts. They share one wait, so they're only overlapped if they can all start with the same read, apart from any rereads.
+- Reads that could start with any of several are told to start with the first of those to end, preferring one that isn't amid a batch.
 - An overlap's saving is counted at the site of each call that waited.

@@ -6,9 +6,12 @@ import ./findings { Advice, Verdict }
 import ./needs
 import ./overlaps
 import ./rereads
-import ./rules { are_one_kind, depends_on, is_redundant, saw_same_data, was_ready }
+import ./rules {
+  are_one_kind, depends_on, is_redundant, saw_same_data, started_together, was_ready,
+}
 import ./schedule
 import ./versions
+import ./waves
 
 pub fn find_verdicts(calls: [Call], ends: [Size]) -> List<Verdict> {
   proved require are_ends(calls, ends)
@@ -21,6 +24,16 @@ pub fn find_verdicts(calls: [Call], ends: [Size]) -> List<Verdict> {
     every b in 0..a {
       if result[a] is :advise(advice) and advice.fix is not :reuse and result[b] == result[a] {
         not depends_on(calls, a, b)
+      }
+    }
+  }
+
+  claim every at, verdict in result {
+    if verdict is :advise(advice) and advice.fix is :overlap and advice.anchor != at {
+      every other in 0..result.size {
+        if started_together(calls, at, other) {
+          result[other] == verdict or waves.is_reread(result, other)
+        }
       }
     }
   }

@@ -2,7 +2,7 @@
 // keeps a call from being counted twice.
 
 import ./call { Call, are_ends }
-import ./rules { counts_calls_once, has_exact_saving, is_ascending, share_no_calls }
+import ./rules { counts_calls_once, has_exact_saving, is_ascending, is_still_made, share_no_calls }
 import ./waits { find_waits }
 
 // - reuse: The calls repeat an earlier read, and could use its result.
@@ -40,6 +40,9 @@ pub fn gather_findings(calls: [Call], verdicts: [Verdict], ends: [Size]) -> List
   }
 
   claim share_no_calls(result)
+  claim every position, verdict in verdicts {
+    if verdict is :advise(advice) and advice.fix is :reuse { not is_still_made(result, position) }
+  }
 
   var groups = Map<Advice, List<Size>>()
   for position, verdict in verdicts {
@@ -60,6 +63,12 @@ pub fn gather_findings(calls: [Call], verdicts: [Verdict], ends: [Size]) -> List
   for advice, members in groups {
     invariant every finding in findings {
       not _rest.has(Advice { fix: finding.fix, anchor: finding.anchor })
+    }
+
+    invariant every position, verdict in verdicts {
+      if verdict is :advise(given) and given.fix is :reuse {
+        _rest.has(given) or not is_still_made(findings, position)
+      }
     }
 
     saved = match advice.fix {

@@ -3,12 +3,15 @@
 import ./anchors { Anchors }
 import ./findings { Advice, Verdict, only_advised }
 import ./schedule { begins_stage }
+import ./waves { find_waves, is_reread, share_a_wave }
 
-// Has each undecided read start with an earlier one that it waited for and needn't have. If there's
-// none, it stays where it is, and later reads may start with it.
+// Has each wave of undecided reads start with an earlier read that it waited for and needn't have.
+// If there's none, its reads stay where they are, and later waves may start with them.
 pub fn find_overlaps(ends: [Size], ready: [Size], rounds: [Size], edit verdicts: [Verdict]) {
+  proved require every at, end in ends { at < end }
   claim only_advised(old verdicts, verdicts, :overlap)
   claim were_ready(old verdicts, verdicts, ready)
+  claim moved_in_waves(old verdicts, verdicts, ends)
 
   // An overlap only mixes rounds if no batch reaches across its start.
   claim every at, verdict in verdicts {
@@ -17,43 +20,71 @@ pub fn find_overlaps(ends: [Size], ready: [Size], rounds: [Size], edit verdicts:
     }
   }
 
-  // Amid a batch, one read could need it while another supplies it. Reads in one round can't.
   is_amid_batch = find_batch_spans(verdicts)
-  var for_any_round = Anchors.new(), by_round = Map<Size, Anchors>()
-  for position in 0..verdicts.size {
+  var anchors = Anchors.new()
+  for wave in find_waves(ends, verdicts) {
     invariant only_advised(old verdicts, verdicts, :overlap)
-    invariant every at in position..verdicts.size { verdicts[at] == (old verdicts)[at] }
-    invariant every at in for_any_round.positions {
-      at < position and is_anchor(verdicts, at) and not is_amid_batch[at]
-    }
-
-    invariant every round, anchors in by_round {
-      every at in anchors.positions {
-        at < position and is_anchor(verdicts, at) and rounds.get(at) == round
-      }
-    }
-
+    invariant are_anchors(anchors, verdicts, rounds, is_amid_batch)
     invariant were_ready(old verdicts, verdicts, ready)
-    invariant every at, verdict in verdicts {
-      if (old verdicts)[at] is :undecided and verdict is :advise(advice) {
-        rounds.get(at) == rounds.get(advice.anchor) or not is_amid_batch[advice.anchor]
+    invariant moved_in_waves(old verdicts, verdicts, ends)
+    invariant keep_rounds(old verdicts, verdicts, rounds, is_amid_batch)
+
+    can_move = wave.all(at => verdicts[at] is :undecided)
+    if can_move and find_anchor(anchors, ends, ready, rounds, wave) is some(anchor) {
+      spec before = verdicts
+      for index, at in wave {
+        invariant verdicts.size == before.size and every other in 0..verdicts.size {
+          verdicts[other]
+            == if wave[..index].has(other) {
+              :advise(Advice { fix: :overlap, anchor })
+            } else {
+              before[other]
+            }
+        }
+
+        verdicts[at] = :advise(Advice { fix: :overlap, anchor })
       }
+
+      continue
     }
 
-    if verdicts[position] is not :undecided { continue }
+    for at in wave {
+      invariant only_advised(old verdicts, verdicts, :overlap)
+      invariant are_anchors(anchors, verdicts, rounds, is_amid_batch)
+      invariant were_ready(old verdicts, verdicts, ready)
+      invariant moved_in_waves(old verdicts, verdicts, ends)
+      invariant keep_rounds(old verdicts, verdicts, rounds, is_amid_batch)
 
-    anchor = for_any_round.first_between(ends, ready[position], position)
-      else by_round.get(rounds[position])?.first_between(ends, ready[position], position)
+      if verdicts[at] is not :undecided { continue }
+      verdicts[at] = :advise(Advice { fix: :overlap, anchor: at })
 
-    verdicts[position] = :advise(Advice { fix: :overlap, anchor: anchor else position })
-    if anchor is not none { continue }
-
-    if is_amid_batch[position] {
-      by_round.get_or_insert_by(rounds[position], () => Anchors.new()).add(ends, position)
-    } else {
-      for_any_round.add(ends, position)
+      // Amid a batch, one read could need it while another supplies it. Reads in one round can't.
+      anchors.add(ends, at, if is_amid_batch[at] { rounds[at] } else { none })
     }
   }
+}
+
+// Finds a read that a wave waited for, and that all of the wave could have started with.
+fn find_anchor(
+  anchors: Anchors,
+  ends: [Size],
+  ready: [Size],
+  rounds: [Size],
+  wave: [Size],
+) -> Size? {
+  claim if result is some(anchor) {
+    every at in wave {
+      at < min(ready.size, rounds.size)
+        and ready[at] <= anchor < ends.size
+        and ends[anchor] <= wave[0]
+        and (anchors.has(anchor, none) or anchors.has(anchor, rounds[at]))
+    }
+  }
+
+  wave_ready = wave.map(at => ready[at]).max() else panic("no wave is empty")
+  wave_rounds = wave.map(at => rounds[at])
+  round = if wave_rounds.all(other => other == wave_rounds[0]) { wave_rounds[0] } else { none }
+  anchors.find(ends, wave_ready, wave[0], round)
 }
 
 // Says whether each call comes after the first call of some batch, and no later than its last.
@@ -89,6 +120,42 @@ pub spec fn were_ready(before: [Verdict], after: [Verdict], ready: [Size]) -> Bo
   }
 }
 
-spec fn is_anchor(verdicts: [Verdict], at: Size) -> Bool {
-  verdicts.get(at) == :advise(Advice { fix: :overlap, anchor: at })
+// Whether each call that was moved took the rest of its wave along.
+pub spec fn moved_in_waves(before: [Verdict], after: [Verdict], ends: [Size]) -> Bool {
+  after.size == before.size and every at in 0..after.size {
+    if before[at] is :undecided and after[at] is :advise(advice) and advice.anchor != at {
+      every other in 0..after.size {
+        if share_a_wave(ends, at, other) { after[other] == after[at] or is_reread(before, other) }
+      }
+    }
+  }
+}
+
+spec fn keep_rounds(
+  before: [Verdict],
+  after: [Verdict],
+  rounds: [Size],
+  is_amid_batch: [Bool],
+) -> Bool {
+  after.size == before.size and every at in 0..after.size {
+    if before[at] is :undecided and after[at] is :advise(advice) {
+      rounds.get(at) == rounds.get(advice.anchor) or is_amid_batch.get(advice.anchor) == false
+    }
+  }
+}
+
+spec fn are_anchors(
+  anchors: Anchors,
+  verdicts: [Verdict],
+  rounds: [Size],
+  is_amid_batch: [Bool],
+) -> Bool {
+  every at: Size {
+    every round: Size? {
+      if anchors.has(at, round) {
+        verdicts.get(at) == :advise(Advice { fix: :overlap, anchor: at })
+          and if round is none { is_amid_batch.get(at) == false } else { rounds.get(at) == round }
+      }
+    }
+  }
 }

@@ -40,6 +40,9 @@ fn main() {
   measure("a chain", List.filled_by(size, i => call(i, "row", ["{i}"], ["{i + 1}"])), 0)
   measure("a site each", List.filled_by(size, i => call(i, "site {i}", ["{i}"], [])), size - 1)
 
+  pairs = List.filled_by(size, i => call(i / 2, "site {i}", ["{i}"], []))
+  measure("a site each, two at a time", pairs, (size - 1) / 2)
+
   mixed = List.filled_by(size, i => {
     Call { ..call(i, "row", ["0"], []), access: if i % 2 == 0 { :read } else { :write } }
   })

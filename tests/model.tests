@@ -119,26 +119,37 @@ fn is_amid_batch(report: Report, at: Int) -> Bool {
     .any(batch => batch.calls.any(i => i < at) and batch.calls.any(i => i > at))
 }
 
+// The calls that were started with this one, and would still be made.
+fn wave_of(report: Report, at: Int) -> List<Int> {
+  reused = with_fix(report, :reuse).flat_map(finding => finding.calls)
+  started_with(report.calls, at).filter(other => not reused.has(other))
+}
+
 // How many calls had started by the time that this one was over.
 fn started_by_end(calls: [Call], at: Int) -> Int {
   positions(calls.size).count(other => not is_before(calls, at, other))
 }
 
-test "a read starts with the first to end of those that it needn't have waited for" (seed: u64) {
+test "a wave starts with the first to end of the reads that it needn't have waited for" (
+  seed: u64,
+) {
   on_random_reports(seed, report => {
     calls = report.calls
     chains = longest_chains(calls)
+    reads = unbatched_reads(report)
     var overlaps = Map<Int, List<Size>>()
-    for at in unbatched_reads(report) {
+    for position in reads {
+      wave = wave_of(report, position)
       anchor = overlaps.keys()
-        .filter(other => {
-          is_before(calls, other, at)
+        .filter(other => wave.all(at => {
+          reads.has(at)
+            and is_before(calls, other, at)
             and was_ready(calls, at, other)
             and (chains[at] == chains[other] or not is_amid_batch(report, other))
-        })
+        }))
         .min_by(other => (is_amid_batch(report, other), started_by_end(calls, other)))
 
-      overlaps.get_or_insert(anchor else at, []).push(at)
+      overlaps.get_or_insert(anchor else position, []).push(position)
     }
 
     expect with_fix(report, :overlap).map(finding => finding.calls)
@@ -150,11 +161,10 @@ test "a read starts with the first to end of those that it needn't have waited f
 fn expect_no_needless_wait(report: Report) {
   calls = report.calls
   chains = longest_chains(calls)
-  reused = with_fix(report, :reuse).flat_map(finding => finding.calls)
   moved = with_fix(report, :overlap).flat_map(finding => finding.calls[1..].map(at => at))
   left = unbatched_reads(report).filter(at => not moved.has(at))
   for later in left {
-    wave = started_with(calls, later).filter(at => not reused.has(at))
+    wave = wave_of(report, later)
     if not wave.all(at => left.has(at)) { continue }
 
     for earlier in left.filter(at => is_before(calls, at, later)) {

@@ -130,3 +130,9 @@ test "reads that were started together save one wait, though each could move els
   expect analyze(log).findings
     == [Finding { fix: :overlap, anchor: 1, calls: [1, 2, 3], saved: [2] }]
 }
+
+test "a reread doesn't hold back the reads that it was started with" {
+  session = get("session", "", "user:7")
+  log = [during(0, 10, session), during(10, 20, session), during(10, 20, get("ads"))]
+  expect groups(:overlap, log) == [[0, 2]]
+}
