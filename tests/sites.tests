@@ -1,5 +1,5 @@
 import roundtrips { Call, Finding, Report, Saving, Site, analyze }
-import ./logs { get, in_turn }
+import ./logs { during, get, in_turn }
 import ./random_logs { on_random_reports }
 
 fn page() -> List<Call> {
@@ -65,6 +65,21 @@ test "a saving points to every site that it involves" {
   lines = "{analyze(log)}".lines().map(line => "{line.trim()}")
   expect lines.has("batch saves 1: `get users` is called for each item from posts, likes")
   expect lines.has("reuse saves 2: `get ads` repeats a read made at header, sidebar")
+}
+
+test "an overlap names each site that has to move to save the wait" {
+  log = [
+    during(0, 10, get("user")),
+    during(0, 12, get("cart")),
+    during(12, 20, get("ads")),
+    during(12, 20, get("news")),
+  ]
+
+  expect "{analyze(log)}" == """
+    4 calls, 1 round trip to save
+    ads: 1 call
+      overlap saves 1: `get ads` could start together with user, news
+    """
 }
 
 fn sites_to_look_at(calls: [Call], finding: Finding) -> List<Text> {
