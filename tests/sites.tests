@@ -134,6 +134,30 @@ test "each site has exactly its own savings, largest first, and they point to th
   )
 }
 
+test "every site that a fix involves is named by one of the savings that it's counted in" (
+  seed: u64,
+) {
+  on_random_reports(seed, report => {
+    calls = report.calls
+    sites = report.sites()
+    for finding in report.findings {
+      var named = Set<Text>()
+      for call in finding.saved.map(at => calls[at]) {
+        site = sites.first_where(site => site.name == call.site) else panic("it made a call")
+        named.add(site.name)
+        for saving in site.savings {
+          if saving.fix == finding.fix and saving.shape == call.shape {
+            named.add_all(saving.related_sites)
+          }
+        }
+      }
+
+      expect named.has(calls[finding.anchor].site)
+      expect finding.calls.all(at => named.has(calls[at].site))
+    }
+  })
+}
+
 test "sites are in order of waste, and then of their first calls" (seed: u64) {
   on_random_reports(seed, report => {
     saved_at = report.findings.flat_map(finding => finding.saved).map(at => report.calls[at].site)
