@@ -24,4 +24,4 @@
 - Between a batch's first and last calls, reads are overlapped only if their chains are equally long too.
 - Calls were started together if no call ended between their starts. They share one wait, so they're only overlapped if they can all start with the same read, apart from any rereads.
 - Reads that could start with any of several are told to start with the first of those to end, preferring one that isn't amid a batch.
-- An overlap's saving is counted at the site of each call that waited.
+- An overlap's saving is counted at the site of each call that waited. If several shared a wait, it's counted at the first, which names the others' sites.

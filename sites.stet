@@ -16,7 +16,7 @@ pub data Saving {
   shape: Text,
   round_trips: Size,
   // Where the original read was made for a reuse, where the arguments came from for a batch, and
-  // the call to start with for an overlap.
+  // the calls to start with for an overlap, including any that have to move along with this one.
   related_sites: Set<Text>,
 }
 
@@ -97,7 +97,6 @@ fn add_up_savings(
     }
 
     fix = finding.fix
-    related = related_sites(calls, links, finding)
     for index, position in finding.saved {
       invariant every name: Text {
         saved_at(savings.entry_list(), name)
@@ -115,7 +114,9 @@ fn add_up_savings(
       saving.round_trips += 1
 
       // A batch has one site and one shape, so its related sites are only added once.
-      if index == 0 or fix is not :batch { saving.related_sites.add_all(related) }
+      if index == 0 or fix is not :batch {
+        for at in related_calls(links, finding, index) { saving.related_sites.add(calls[at].site) }
+      }
     }
   }
 
@@ -126,11 +127,17 @@ spec fn saved_at(savings: [MapEntry<(Text, Text, Fix), Saving>], site: Text) -> 
   savings.sum(entry => if entry.key.0 == site { entry.value.round_trips } else { 0 })
 }
 
-fn related_sites(calls: [Call], links: [List<Link>], finding: Finding) -> Set<Text> {
+// The calls to look at for one of a finding's saved calls, which is given by its index.
+fn related_calls(links: [List<Link>], finding: Finding, index: Size) -> List<Size> {
   match finding.fix {
-    :reuse | :overlap => Set.of([calls[finding.anchor].site])
-    :batch => {
-      Set.of(finding.calls.flat_map(at => links[at].map(link => calls[link.supplier].site)))
+    :reuse => [finding.anchor]
+    :batch => finding.calls.flat_map(at => links[at].map(link => link.supplier))
+    :overlap => {
+      // The calls up to the next saved one shared this one's wait.
+      next_saved = finding.saved.get(index + 1) else Int.max_value()
+      from = finding.calls.partition_point(at => at <= finding.saved[index])
+      to = finding.calls.partition_point(at => at < next_saved)
+      [finding.anchor] + finding.calls[from..to]
     }
   }
 }

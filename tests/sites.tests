@@ -82,8 +82,12 @@ test "an overlap names each site that has to move to save the wait" {
     """
 }
 
-fn sites_to_look_at(calls: [Call], finding: Finding) -> List<Text> {
-  if finding.fix is not :batch { return [calls[finding.anchor].site] }
+fn sites_to_look_at(calls: [Call], finding: Finding, saved: Size) -> List<Text> {
+  if finding.fix is not :batch {
+    beside =
+      finding.calls.filter(at => at != saved and finding.saved.last_where(i => i <= at) == saved)
+    return [calls[finding.anchor].site] + beside.map(at => calls[at].site)
+  }
 
   var suppliers = List<Text>()
   for at in finding.calls {
@@ -116,7 +120,7 @@ fn savings_at(report: Report, name: Str) -> List<Saving> {
       }
 
       savings[index].round_trips += 1
-      savings[index].related_sites.extend(sites_to_look_at(report.calls, finding))
+      savings[index].related_sites.extend(sites_to_look_at(report.calls, finding, at))
     }
   }
 
