@@ -67,6 +67,17 @@ test "a tree is batched a level at a time" {
   expect groups(:batch, in_turn(log)) == [[1, 3], [2, 4]]
 }
 
+test "reads at different depths aren't batched, even if they're independent" {
+  log = [put("posts", "post:1", "user:1"), user(1), put("posts", "post:2", "user:2"), user(2)]
+  expect analyze(in_turn(log)).findings == []
+}
+
+test "the log's order says which of two calls with one start could have supplied the other" {
+  (stream, row) = (during(0, 10, user(1, "user:2")), during(0, 5, user(2)))
+  expect groups(:batch, [stream, row]) == []
+  expect groups(:batch, [row, stream]) == [[0, 1]]
+}
+
 test "nested fan-outs get a batch each" {
   log = [user(1, "team:1"), get("teams", "team:1"), user(2, "team:2"), get("teams", "team:2")]
   expect groups(:batch, in_turn(log)) == [[0, 2], [1, 3]]

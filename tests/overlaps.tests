@@ -136,3 +136,9 @@ test "a reread doesn't hold back the reads that it was started with" {
   log = [during(0, 10, session), during(10, 20, session), during(10, 20, get("ads"))]
   expect groups(:overlap, log) == [[0, 2]]
 }
+
+test "two tasks in exact step look like one caller, which has no wait to save" {
+  chain = [during(0, 10, get("session", "", "user:7")), during(10, 20, get("user", "user:7"))]
+  expect waiting_sites(chain + [during(0, 10, get("ads")), during(10, 20, get("news"))]) == []
+  expect waiting_sites(chain + [during(0, 11, get("ads")), during(11, 20, get("news"))]) == ["news"]
+}
