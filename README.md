@@ -54,17 +54,18 @@ feed:11: 1 call
 Wrap your backend's client, and make a `Call` for each call of one page, request or job. The advice is only as good as the log:
 - **Name a key's kind,** as in `"user:7"`, and spell it the same way in arguments and results. With bare numbers, user 7 looks like post 7, and savings are missed. Keys and table names are compared exactly.
 - **Return every value that a later call may pass,** such as foreign keys and cursors. If a call has to follow another for some other reason, such as a permission check, put a made-up key in the first one's `returned_keys` and the second one's `arguments`.
-- **Use `call.without_echoes()` if rows repeat what was passed,** such as a tenant's id. Otherwise each call seems to need the one before.
+- **Use `call.without_echoes()` if rows repeat what was passed,** such as a tenant's id. Otherwise each call seems to need the one before. Don't use it for a call that picks among its arguments, such as a filter, since later calls do need its answer.
 - **List every table that a call touches,** including those behind views and triggers. A call that lists none may touch any.
 - **Record as a `:write` whatever mustn't be moved or skipped,** such as a commit, a lock, a sequence's next value or a poll.
+- **Log a streamed call before the calls that use its rows,** and not when it finishes. If two calls have the same start, the log's order says which came first.
 - **Give a fake backend some delay.** Calls that take no time look as if they waited for each other.
 
 ## What it finds
 | Fix | The calls | Round trips saved |
 |-|-|-|
 | `:reuse` | Reads that match an earlier one in shape, tables, arguments and returned keys, with no write to those tables between | One for each |
-| `:batch` | Independent reads from one site, with the same shape and tables | All but one |
-| `:overlap` | Other independent reads that were made one after another | One for each wait, though the backend gets as many calls |
+| `:batch` | Independent reads from one site, with the same shape and tables, and equally long chains of calls behind them | All but one |
+| `:overlap` | Other independent reads that were made one after another | One for each wait, though the backend gets as many calls. Calls that were started together share a wait, so they all have to be able to move |
 
 `analyze(log)` returns a `Report`, which prints as above. It fails with `FinishedBeforeStart` if a call's times are backward.
 
@@ -93,6 +94,7 @@ These hold for every report. The claims are in [roundtrips.stet](roundtrips.stet
 
 **The numbers are right.**
 - A reuse saves each of its calls, and a batch all but its first. An overlap saves only calls that waited for another in it, and exactly one fewer than the most of its calls that ran one after another.
+- If an overlap moves a call, it also moves every call that was started after the same calls were over, apart from reused reads. So none is left to make that wait anyway.
 - No call is in two findings, or is counted twice in one. `waste()` is the total of the findings' savings.
 - `sites()` lists each site that made a call once, with its own number of calls and its own total of waste, and the most wasteful first.
 - `check` passes exactly when the number of calls, the waste that was found and the number of calls at each site are within their limits.
@@ -104,11 +106,13 @@ These hold for every report. The claims are in [roundtrips.stet](roundtrips.stet
 The proofs stop at the log, so they know nothing of a need or a write that wasn't recorded. They don't show that the package never panics, or how long it takes.
 
 ## What's only tested
-**That the waste is found.** A report with no findings would satisfy all of the above, and pass any `max_waste`. Random logs of up to 80 calls are checked against a plain model, which says exactly which reuses, batches and overlaps there should be. The limits on calls don't depend on what's found.
+**That the waste is found.** A report with no findings would satisfy all of the above, and pass any `max_waste`. Random logs of up to 80 calls are checked against a plain model, which says exactly which reuses, batches and overlaps there should be. Some batches and waits are known to be missed ([NOTES.md](NOTES.md)). The limits on calls don't depend on what's found.
 
 These are checked on random logs too:
 - With every fix made, a program that's run against a pretend backend sees the same data. If its calls were made in turn, it makes exactly `waste()` fewer round trips.
-- How a site's waste is split by fix and shape, and the sites that each saving points to.
+- A caller that starts a few calls at a time, and waits for them all, waits less by exactly what the overlaps save.
+- Reads that have no fix are never left waiting for one that they could all start with, if it's free to be overlapped and stays where it is ([NOTES.md](NOTES.md) has the limits).
+- How a site's waste is split by fix and shape, and the sites that each saving points to. These include every site that has to change.
 - The order of the findings, of a call's links, of a site's savings, and of sites whose waste is equal.
 - The sites that `OverBudget` names, and their counts.
 
