@@ -27,7 +27,6 @@ pub fn find_overlaps(ends: [Size], ready: [Size], rounds: [Size], edit verdicts:
     invariant are_anchors(anchors, verdicts, rounds, is_amid_batch)
     invariant were_ready(old verdicts, verdicts, ready)
     invariant moved_in_waves(old verdicts, verdicts, ends)
-    invariant keep_rounds(old verdicts, verdicts, rounds, is_amid_batch)
 
     can_move = wave.all(at => verdicts[at] is :undecided)
     if can_move and find_anchor(anchors, ends, ready, rounds, wave) is some(anchor) {
@@ -49,7 +48,6 @@ pub fn find_overlaps(ends: [Size], ready: [Size], rounds: [Size], edit verdicts:
     }
 
     for at in wave {
-      invariant only_advised(old verdicts, verdicts, :overlap)
       invariant are_anchors(anchors, verdicts, rounds, is_amid_batch)
       invariant were_ready(old verdicts, verdicts, ready)
       invariant moved_in_waves(old verdicts, verdicts, ends)

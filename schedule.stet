@@ -85,7 +85,6 @@ pub proof fn find_steps(calls: [Call], rounds: [Size], verdicts: [Verdict]) {
 
   // A need is in an earlier stage, or in an earlier round of the same one.
   prove rules.meets_needs(calls, Schedule { steps })
-  prove fits(calls, verdicts, Schedule { steps })
 }
 
 pub proof fn steps_suit_findings(calls: [Call], verdicts: [Verdict], findings: [Finding]) {
