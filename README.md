@@ -111,7 +111,7 @@ The proofs stop at the log, so they know nothing of a need or a write that wasn'
 These are checked on random logs too:
 - With every fix made, a program that's run against a pretend backend sees the same data. If its calls were made in turn, it makes exactly `waste()` fewer round trips.
 - A caller that starts a few calls at a time, and waits for them all, waits less by exactly what the overlaps save.
-- Reads that have no fix are never left waiting for one that they could all start with, if it's free to be overlapped and stays where it is ([NOTES.md](NOTES.md) has the limits).
+- Among the reads that are free to move and that no fix takes, none is left waiting for another that it could start with. The exceptions are a wait that it shares with a call that can't move there, and some waits amid a batch.
 - How a site's waste is split by fix and shape, and the sites that each saving points to. These include every site that has to change.
 - The order of the findings, of a call's links, of a site's savings, and of sites whose waste is equal.
 - The sites that `OverBudget` names, and their counts.
