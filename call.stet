@@ -1,6 +1,6 @@
 // The record of one call to a backend, and a log of them in the order that they started.
 
-import ./rules { is_before, is_in_start_order, keeps_tied_calls }
+import ./rules { is_before, is_in_start_order, is_well_formed, keeps_tied_calls }
 
 pub data Call {
   // Where the program made the call, such as "feed.stet:14". Waste is reported by site.
@@ -11,6 +11,8 @@ pub data Call {
   access: Access,
   // The tables, collections or other stores that it touches. If it names none, it may touch any.
   tables: List<Text> = [],
+  // The rows that it touches. If it names none of a table that it lists, it may touch them all.
+  rows: List<Row> = [],
   // Every value that fills in the shape, such as "user:7".
   arguments: List<Text> = [],
   // The values in the result that a later call could pass, spelled as that call would spell them.
@@ -21,6 +23,9 @@ pub data Call {
 }
 
 pub type Access = read | write
+
+// Both parts are compared exactly.
+pub data Row { table: Text, key: Text }
 
 // Drops the returned keys that were also arguments. Use it for a call whose rows repeat what it was
 // given, such as a tenant's id, or later calls that pass that id will seem to need this one. Don't
@@ -37,14 +42,26 @@ FinishedBeforeStart is Shown {
   fn text(self) -> Text { "call {@position}, from {@site}, finished before it started" }
 }
 
+// A call named a row of a table that it doesn't list. The position is as above.
+pub data UnlistedTable { position: Size, site: Text, table: Text }
+
+UnlistedTable is Shown {
+  fn text(self) -> Text {
+    "call {@position}, from {@site}, names a row of {@table} but doesn't list that table"
+  }
+}
+
 // Sorts a log by start time. Calls that started at the same time keep their order.
-pub fn in_start_order(calls: [Call]) -> List<Call> fails FinishedBeforeStart {
-  claim fails == calls.any(call => call.finish < call.start)
+pub fn in_start_order(calls: [Call]) -> List<Call> fails FinishedBeforeStart | UnlistedTable {
+  claim succeeds == every call in calls { is_well_formed(call) }
   claim if succeeds { is_in_start_order(result) and is_permutation(result, calls) }
   claim if succeeds { keeps_tied_calls(result, calls) }
 
-  if calls.find_where(call => call.finish < call.start) is some(position) {
-    fail FinishedBeforeStart { position, site: calls[position].site }
+  for position, call in calls {
+    if call.finish < call.start { fail FinishedBeforeStart { position, site: call.site } }
+    if call.rows.first_where(row => not call.tables.has(row.table)) is some(row) {
+      fail UnlistedTable { position, site: call.site, table: row.table }
+    }
   }
 
   calls.sorted_by(call => call.start)

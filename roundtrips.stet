@@ -14,7 +14,9 @@ import ./sites
 
 pub type Call = call.Call
 pub type Access = call.Access
+pub type Row = call.Row
 pub type FinishedBeforeStart = call.FinishedBeforeStart
+pub type UnlistedTable = call.UnlistedTable
 pub type Link = links.Link
 pub type Fix = findings.Fix
 pub type Finding = findings.Finding
@@ -37,8 +39,8 @@ pub type Report {
 
 // Examines the calls that one page, request or job made. They may be in any order, but those that
 // started at the same time are taken to have been made in the order given.
-pub fn analyze(log: [Call]) -> Report fails FinishedBeforeStart {
-  claim fails == log.any(entry => entry.finish < entry.start)
+pub fn analyze(log: [Call]) -> Report fails FinishedBeforeStart | UnlistedTable {
+  claim succeeds == every entry in log { rules.is_well_formed(entry) }
   claim if succeeds {
     is_permutation(result.calls, log) and rules.is_in_start_order(result.calls)
   }

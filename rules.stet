@@ -81,6 +81,10 @@ pub spec fn are_one_kind(calls: [Call], a: Int, b: Int) -> Bool {
     and calls[a].tables == calls[b].tables
 }
 
+pub spec fn is_well_formed(call: Call) -> Bool {
+  call.start <= call.finish and every row in call.rows { call.tables.has(row.table) }
+}
+
 pub spec fn is_in_start_order(calls: [Call]) -> Bool {
   every i in 0..calls.size {
     every j in 0..i { calls[j].start <= calls[i].start }

@@ -1,6 +1,6 @@
 // Helpers for writing short logs by hand.
 
-import roundtrips { Call, Fix, analyze }
+import roundtrips { Call, Fix, Row, analyze }
 
 // A read of one table, which is also its site and its shape. Keys are separated by spaces.
 pub fn get(table_name: Str, arguments: Str = "", returned: Str = "") -> Call {
@@ -18,6 +18,16 @@ pub fn get(table_name: Str, arguments: Str = "", returned: Str = "") -> Call {
 
 pub fn put(table_name: Str, arguments: Str = "", returned: Str = "") -> Call {
   Call { ..get(table_name, arguments, returned), shape: "put {table_name}", access: :write }
+}
+
+// Has a call name some rows, which are written as in "users/7 posts/1".
+pub fn naming(rows: Str, call: Call) -> Call {
+  Call { ..call, rows: rows.words().map(word => parse_row(word)) }
+}
+
+fn parse_row(text: Str) -> Row {
+  (table_name, key) = text.cut('/')
+  Row { table: table_name, key: key else panic("a row has a key") }
 }
 
 fn words(text: Str) -> List<Text> { text.words().map(word => "{word}") }
