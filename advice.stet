@@ -57,9 +57,7 @@ pub spec fn is_sound(calls: [Call], verdicts: [Verdict], at: Int, advice: Advice
     and match advice.fix {
       :reuse => is_redundant(calls, advice.anchor, at)
         and not (verdicts[advice.anchor] is :advise(other) and other.fix is :reuse)
-      :batch => verdicts[advice.anchor] == verdicts[at]
-        and are_one_kind(calls, advice.anchor, at)
-        and saw_same_data(calls, advice.anchor, at)
+      :batch => verdicts[advice.anchor] == verdicts[at] and are_one_kind(calls, advice.anchor, at)
       :overlap => verdicts[advice.anchor] == verdicts[at]
         and (at == advice.anchor or was_ready(calls, at, advice.anchor))
     }

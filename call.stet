@@ -27,6 +27,8 @@ pub type Access = read | write
 // Both parts are compared exactly.
 pub data Row { table: Text, key: Text }
 
+internal fn Call.names_rows_of(self, name: Str) -> Bool { @rows.any(row => row.table == name) }
+
 // Drops the returned keys that were also arguments. Use it for a call whose rows repeat what it was
 // given, such as a tenant's id, or later calls that pass that id will seem to need this one. Don't
 // use it for a call that picks among its arguments.

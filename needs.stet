@@ -23,8 +23,8 @@ fn Needs.note(edit self, call: Call, number: Size) {
   }
 
   match call.access {
-    :read => @reads.note(call.tables, number)
-    :write => @writes.note(call.tables, number)
+    :read => @reads.note(call, number)
+    :write => @writes.note(call, number)
   }
 
   for at, key in call.returned_keys {
@@ -49,8 +49,8 @@ fn Needs.highest(self, call: Call) -> Size {
     }
   }
 
-  var highest = @writes.highest(call.tables)
-  if call.access is :write { highest = max(highest, @reads.highest(call.tables)) }
+  var highest = @writes.highest(call)
+  if call.access is :write { highest = max(highest, @reads.highest(call)) }
   spec by_data = highest
   for at, key in call.arguments {
     invariant by_data <= highest
@@ -115,11 +115,8 @@ pub fn find_ready_positions(calls: [Call], ends: [Size]) -> List<Size> {
 
 // Whether at least this number has been noted for all that a call touched and returned.
 spec fn Needs.covers(self, call: Call, number: Int) -> Bool {
-  (if call.access is :read {
-    @reads.covers(call.tables, number)
-  } else {
-    @writes.covers(call.tables, number)
-  }) and every key in call.returned_keys { @by_key.get(key) is some(peak) and number <= peak }
+  (if call.access is :read { @reads.covers(call, number) } else { @writes.covers(call, number) })
+    and every key in call.returned_keys { @by_key.get(key) is some(peak) and number <= peak }
 }
 
 pub spec fn are_rounds(calls: [Call], rounds: [Size]) -> Bool {

@@ -1,61 +1,80 @@
-// Keeps the highest number that has been noted for each table, so that a pass over a log can ask
-// about all of the earlier calls that touched some data without visiting them.
-//
-// As in a Call, an empty list of tables stands for all of them.
+// Keeps the highest number that has been noted for each table and row, so that a pass over a log
+// can ask about all of the earlier calls that touched some data without visiting them.
 
-import ./rules { share_data }
+import ./call { Call, Row }
+import ./rules { may_touch_all_of, share_data }
 
-pub type Peaks { by_table: Map<Text, Size>, on_all_tables: Size, on_any_table: Size }
+pub type Peaks {
+  on_any_table: Size = 0,
+  // This is for the calls that list no tables.
+  on_all_tables: Size = 0,
+  // These are by table, for the calls that name none of its rows and for those that name some.
+  on_all_rows: Map<Text, Size> = Map(),
+  on_some_rows: Map<Text, Size> = Map(),
+  by_row: Map<Row, Size> = Map(),
+}
 
-pub fn Peaks.new() -> Peaks { Peaks { by_table: Map(), on_all_tables: 0, on_any_table: 0 } }
+pub fn Peaks.new() -> Peaks { Peaks {} }
 
-pub fn Peaks.note(edit self, tables: [Text], number: Size) {
-  claim @covers(tables, number)
-  claim every other: [Text] {
+pub fn Peaks.note(edit self, call: Call, number: Size) {
+  claim @covers(call, number)
+  claim every other: Call {
     every n: Size {
       if (old self).covers(other, n) { @covers(other, n) }
     }
   }
 
   @on_any_table = max(@on_any_table, number)
-  if tables.is_empty() { @on_all_tables = max(@on_all_tables, number) }
-  for at, name in tables {
-    invariant every key, peak in (old self).by_table {
-      @by_table.get(key) is some(now) and peak <= now
-    }
+  if call.tables.is_empty() { @on_all_tables = max(@on_all_tables, number) }
+  for name in call.tables {
+    if not call.names_rows_of(name) { raise(edit @on_all_rows, name, number) }
+  }
 
-    invariant every done in tables[..at] { @by_table.get(done) is some(now) and number <= now }
-
-    edit peak = @by_table.get_or_insert(name, 0)
-    peak = max(peak, number)
+  for row in call.rows {
+    raise(edit @on_some_rows, row.table, number)
+    raise(edit @by_row, row, number)
   }
 }
 
-// Returns 0 if nothing was noted for any of the tables.
-pub fn Peaks.highest(self, tables: [Text]) -> Size {
-  claim every other: [Text] {
+fn raise<K: Key + Copy + Owned>(edit peaks: Map<K, Size>, key: K, number: Size) {
+  edit peak = peaks.get_or_insert(key, 0)
+  peak = max(peak, number)
+}
+
+// Returns 0 if nothing was noted for any of the call's data.
+pub fn Peaks.highest(self, call: Call) -> Size {
+  claim every other: Call {
     every n: Size {
-      if @covers(other, n) and share_data(other, tables) { n <= result }
+      if @covers(other, n) and share_data(other, call) { n <= result }
     }
   }
 
-  if tables.is_empty() { return @on_any_table }
+  if call.tables.is_empty() { return @on_any_table }
 
   var highest = @on_all_tables
-  for at, name in tables {
-    invariant every done in tables[..at] {
-      if @by_table.get(done) is some(peak) { peak <= highest }
+  for name in call.tables {
+    if @on_all_rows.get(name) is some(peak) { highest = max(highest, peak) }
+    if not call.names_rows_of(name) and @on_some_rows.get(name) is some(peak) {
+      highest = max(highest, peak)
     }
+  }
 
-    if @by_table.get(name) is some(peak) { highest = max(highest, peak) }
+  for row in call.rows {
+    if @by_row.get(row) is some(peak) { highest = max(highest, peak) }
   }
 
   highest
 }
 
-// Whether at least this number has been noted for these tables.
-pub spec fn Peaks.covers(self, tables: [Text], number: Int) -> Bool {
+// Whether at least this number has been noted for all of a call's data.
+pub spec fn Peaks.covers(self, call: Call, number: Int) -> Bool {
   number <= @on_any_table
-    and (tables.size > 0 or number <= @on_all_tables)
-    and every name in tables { @by_table.get(name) is some(peak) and number <= peak }
+    and (call.tables.size > 0 or number <= @on_all_tables)
+    and (every name in call.tables {
+      if may_touch_all_of(call, name) { @on_all_rows.get(name) is some(peak) and number <= peak }
+    })
+    and every row in call.rows {
+      (@on_some_rows.get(row.table) is some(peak) and number <= peak)
+        and (@by_row.get(row) is some(own) and number <= own)
+    }
 }

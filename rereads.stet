@@ -1,9 +1,15 @@
 // Finds the reads that fetched what the program already had.
 
-import ./call { Call }
+import ./call { Call, Row }
 import ./findings { Advice, Verdict }
 
-type Question { shape: Text, tables: List<Text>, arguments: List<Text>, version: Size }
+type Question {
+  shape: Text,
+  tables: List<Text>,
+  rows: List<Row>,
+  arguments: List<Text>,
+  version: Size,
+}
 
 // Gives every call its first verdict.
 pub fn find_rereads(calls: [Call], versions: [Size?]) -> List<Verdict> {
@@ -22,6 +28,7 @@ pub fn find_rereads(calls: [Call], versions: [Size?]) -> List<Verdict> {
         and versions[at] == asked.version
         and calls[at].shape == asked.shape
         and calls[at].tables == asked.tables
+        and calls[at].rows == asked.rows
         and calls[at].arguments == asked.arguments
     }
 
@@ -33,6 +40,7 @@ pub fn find_rereads(calls: [Call], versions: [Size?]) -> List<Verdict> {
     question = Question {
       shape: call.shape,
       tables: call.tables,
+      rows: call.rows,
       arguments: call.arguments,
       version,
     }
@@ -68,6 +76,7 @@ pub spec fn is_reread_verdict(calls: [Call], versions: [Size?], at: Int, verdict
       and versions[at] == versions[advice.anchor]
       and calls[at].shape == calls[advice.anchor].shape
       and calls[at].tables == calls[advice.anchor].tables
+      and calls[at].rows == calls[advice.anchor].rows
       and calls[at].arguments == calls[advice.anchor].arguments
       and calls[at].returned_keys == calls[advice.anchor].returned_keys
   }

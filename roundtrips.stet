@@ -68,13 +68,16 @@ pub fn analyze(log: [Call]) -> Report fails FinishedBeforeStart | UnlistedTable 
     }
   }
 
-  // A batch's calls share a site, a shape and tables, and no write to those came among them.
+  // A batch's calls share a site, a shape and tables, and no write to the data of any two came
+  // between them.
   claim if succeeds {
     every finding in result.findings {
       if finding.fix is :batch {
         every position in finding.calls {
           rules.are_one_kind(result.calls, finding.anchor, position)
-            and rules.saw_same_data(result.calls, finding.anchor, position)
+            and every other in finding.calls {
+              rules.have_no_write_between(result.calls, other, position)
+            }
         }
       }
     }

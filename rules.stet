@@ -28,12 +28,22 @@ pub spec fn share_no_calls(findings: [Finding]) -> Bool {
   }
 }
 
-pub spec fn share_data(a: [Text], b: [Text]) -> Bool {
-  a.size == 0 or b.size == 0 or any name in a { b.has(name) }
+// Whether a call may touch the whole of a table that it lists.
+pub spec fn may_touch_all_of(call: Call, name: Text) -> Bool {
+  every row in call.rows { row.table != name }
+}
+
+pub spec fn share_data(a: Call, b: Call) -> Bool {
+  a.tables.size == 0 or b.tables.size == 0 or any name in a.tables {
+    b.tables.has(name)
+      and (may_touch_all_of(a, name)
+        or may_touch_all_of(b, name)
+        or any row in a.rows { row.table == name and b.rows.has(row) })
+  }
 }
 
 pub spec fn writes_data_of(write: Call, other: Call) -> Bool {
-  write.access is :write and share_data(write.tables, other.tables)
+  write.access is :write and share_data(write, other)
 }
 
 // Whether one call was over before another began.
@@ -46,6 +56,7 @@ pub spec fn are_identical_reads(a: Call, b: Call) -> Bool {
     and b.access is :read
     and a.shape == b.shape
     and a.tables == b.tables
+    and a.rows == b.rows
     and a.arguments == b.arguments
     and a.returned_keys == b.returned_keys
 }
@@ -54,6 +65,16 @@ pub spec fn are_identical_reads(a: Call, b: Call) -> Bool {
 pub spec fn saw_same_data(calls: [Call], a: Int, b: Int) -> Bool {
   0 <= b < calls.size and every write in 0..calls.size {
     if writes_data_of(calls[write], calls[b]) {
+      (is_before(calls, write, a) and is_before(calls, write, b))
+        or (is_before(calls, a, write) and is_before(calls, b, write))
+    }
+  }
+}
+
+// Whether every write to the data of both calls was over before both, or began after both.
+pub spec fn have_no_write_between(calls: [Call], a: Int, b: Int) -> Bool {
+  0 <= a < calls.size and 0 <= b < calls.size and every write in 0..calls.size {
+    if writes_data_of(calls[write], calls[a]) and writes_data_of(calls[write], calls[b]) {
       (is_before(calls, write, a) and is_before(calls, write, b))
         or (is_before(calls, a, write) and is_before(calls, b, write))
     }

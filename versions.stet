@@ -5,8 +5,8 @@ import ./peaks { Peaks }
 import ./rules { writes_data_of }
 
 // Returns the version of the data that each read saw, which is the position by which all earlier
-// writes to its tables had ended. A write has no version, and nor has a read that ran at the same
-// time as a write to its tables, since the log can't say whether it saw that write.
+// writes to its data had ended. A write has no version, and nor has a read that ran at the same
+// time as a write to its data, since the log can't say whether it saw that write.
 pub fn find_versions(calls: [Call], ends: [Size]) -> List<Size?> {
   proved require are_ends(calls, ends)
   claim are_versions(calls, ends, result, calls.size)
@@ -15,19 +15,19 @@ pub fn find_versions(calls: [Call], ends: [Size]) -> List<Size?> {
   var write_ends = Peaks.new(), versions = List<Size?>()
   for position, call in calls {
     invariant every write in 0..position {
-      if calls[write].access is :write { write_ends.covers(calls[write].tables, ends[write]) }
+      if calls[write].access is :write { write_ends.covers(calls[write], ends[write]) }
     }
 
-    version = write_ends.highest(call.tables)
+    version = write_ends.highest(call)
     is_undisturbed = version <= position and ends[position] <= next_writes[position]
     versions.push(if call.access is :read and is_undisturbed { version } else { none })
-    if call.access is :write { write_ends.note(call.tables, ends[position]) }
+    if call.access is :write { write_ends.note(call, ends[position]) }
   }
 
   versions
 }
 
-// For each call, returns the position of the next write to its tables, or the log's size.
+// For each call, returns the position of the next write to its data, or the log's size.
 fn find_next_writes(calls: [Call]) -> List<Size> {
   claim result.size == calls.size
   claim every read in 0..calls.size { has_no_write_until(calls, read, result[read]) }
@@ -36,11 +36,11 @@ fn find_next_writes(calls: [Call]) -> List<Size> {
   var distances = Peaks.new(), next_writes = List<Size>.filled(calls.size, 0)
   for position, call in reverse calls {
     invariant every write in position..calls.size {
-      if calls[write].access is :write { distances.covers(calls[write].tables, calls.size - write) }
+      if calls[write].access is :write { distances.covers(calls[write], calls.size - write) }
     }
 
-    next_writes[position] = calls.size - distances.highest(call.tables)
-    if call.access is :write { distances.note(call.tables, calls.size - position) }
+    next_writes[position] = calls.size - distances.highest(call)
+    if call.access is :write { distances.note(call, calls.size - position) }
   }
 
   next_writes

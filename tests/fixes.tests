@@ -27,7 +27,7 @@ fn fixed_program(report: Report) -> List<Step> {
   steps
 }
 
-// The backend's answer stands for the data: it's the writes to the call's tables so far.
+// The backend's answer stands for the data: it's the writes to the call's data so far.
 fn answer(calls: [Call], sent: [Size], at: Size) -> List<Size> {
   sent.filter(write => writes_data_of(calls[write], calls[at])).sorted()
 }

@@ -7,9 +7,22 @@ pub fn is_before(calls: [Call], a: Int, b: Int) -> Bool {
   a < b and calls[a].finish <= calls[b].start
 }
 
+fn keys_in(call: Call, name: Str) -> List<Text> {
+  call.rows.filter(row => row.table == name).map(row => row.key)
+}
+
+fn may_share_a_row(ours: [Text], theirs: [Text]) -> Bool {
+  ours == [] or theirs == [] or ours.any(key => theirs.has(key))
+}
+
+fn share_data(a: Call, b: Call) -> Bool {
+  a.tables == []
+    or b.tables == []
+    or a.tables.any(t => b.tables.has(t) and may_share_a_row(keys_in(a, t), keys_in(b, t)))
+}
+
 pub fn writes_data_of(write: Call, other: Call) -> Bool {
-  write.access is :write
-    and (write.tables == [] or other.tables == [] or write.tables.any(t => other.tables.has(t)))
+  write.access is :write and share_data(write, other)
 }
 
 pub fn needs_directly(calls: [Call], later: Int, earlier: Int) -> Bool {
@@ -43,10 +56,10 @@ pub fn all_needs(calls: [Call], labels: [Int]) -> List<List<Bool>> {
   needs
 }
 
-// Whether two calls are reads, and every write to their data was before both or after both.
+// Whether two calls are reads, and every write to data of both was before both or after both.
 pub fn saw_same_data(calls: [Call], a: Int, b: Int) -> Bool {
   calls[a].access is :read and calls[b].access is :read and positions(calls.size).all(w => {
-    not writes_data_of(calls[w], calls[a])
+    not (writes_data_of(calls[w], calls[a]) and writes_data_of(calls[w], calls[b]))
       or (is_before(calls, w, a) and is_before(calls, w, b))
       or (is_before(calls, a, w) and is_before(calls, b, w))
   })
@@ -58,6 +71,7 @@ pub fn last_asked(calls: [Call], at: Int) -> Int? {
     (a, b) = (calls[i], calls[at])
     a.shape == b.shape
       and a.tables == b.tables
+      and a.rows == b.rows
       and a.arguments == b.arguments
       and saw_same_data(calls, i, at)
   })

@@ -1,7 +1,7 @@
 // Makes random logs for the tests that check a rule on many reports.
 
 import random
-import roundtrips { Call, Report, analyze }
+import roundtrips { Call, Report, Row, analyze }
 
 fn some_of(edit rng: random.Rng, names: [Text], most: Int) -> List<Text> {
   List.filled_by(rng.below(most + 1), _ => names[rng.below(names.size)])
@@ -75,10 +75,57 @@ fn long_log(edit rng: random.Rng) -> List<Call> {
   log
 }
 
+// It's more like a job: a few statements are run over and over, on a few rows. A call may name rows
+// of all of its tables, of some or of none, and the tables use the same keys.
+fn row_log(edit rng: random.Rng, most_calls: Int) -> List<Call> {
+  tables: List<List<Text>> = [["a"], ["a"], ["b"], ["a", "b"]]
+  row_keys = List.filled_by(2 + rng.below(most_calls / 2), n => "{n}")
+  keys = List.filled_by(4 + rng.below(most_calls), n => "key:{n}")
+  write_odds = 2 + rng.below(3)
+  is_concurrent = rng.below(2) == 0
+  var log = List<Call>(), start = 0ms, finish = 0ms
+  for _ in 0..rng.below(most_calls + 1) {
+    start = if is_concurrent { start + rng.below(3) * 1ms } else { finish }
+    finish = start + rng.below(if rng.below(10) == 0 { 12 } else { 4 }) * 1ms
+    if log.size > 0 and rng.below(5) == 0 {
+      var repeat = Call { ..log[rng.below(log.size)], start, finish }
+      if rng.below(4) == 0 { repeat.rows.reverse() }
+      log.push(repeat)
+      continue
+    }
+
+    listed: List<Text> = if rng.below(20) == 0 { [] } else { tables[rng.below(tables.size)] }
+    var rows = List<Row>()
+    for name in listed {
+      for _ in 0..[0, 1, 1, 1, 1, 2][rng.below(6)] {
+        rows.push(Row { table: name, key: row_keys[rng.below(row_keys.size)] })
+      }
+    }
+
+    log.push(Call {
+      site: "site {rng.below(2)}",
+      shape: "shape",
+      access: if rng.below(write_odds) == 0 { :write } else { :read },
+      tables: listed,
+      rows,
+      arguments: some_of(edit rng, keys, 1),
+      returned_keys: some_of(edit rng, keys, rng.below(2)),
+      start,
+      finish,
+    })
+  }
+
+  log
+}
+
 pub fn on_random_reports(seed: u64, check: fn(Report)) {
   var rng = random.new(seed)
   for round in 0..22 {
     log = if round < 20 { short_log(edit rng) } else { long_log(edit rng) }
     check(analyze(log) catch e { panic("{e}") })
+  }
+
+  for round in 0..11 {
+    check(analyze(row_log(edit rng, if round < 10 { 16 } else { 60 })) catch e { panic("{e}") })
   }
 }
