@@ -7,11 +7,13 @@ import ./needs
 import ./overlaps
 import ./rereads
 import ./rules {
-  are_one_kind, depends_on, is_redundant, saw_same_data, started_together, was_ready,
+  are_one_kind, depends_on, is_marked_write, is_redundant, ran_alone, saw_same_data,
+  started_together, was_ready,
 }
 import ./schedule
 import ./versions
 import ./waves
+import ./writes
 
 pub fn find_verdicts(calls: [Call], ends: [Size]) -> List<Verdict> {
   proved require are_ends(calls, ends)
@@ -44,6 +46,7 @@ pub fn find_verdicts(calls: [Call], ends: [Size]) -> List<Verdict> {
 
   // A call goes to the first of these that can save it, since an earlier fix saves more work.
   var verdicts = rereads.find_rereads(calls, versions.find_versions(calls, ends))
+  writes.find_batchable_writes(calls, ends, edit verdicts)
   batches.find_batches(calls, rounds, edit verdicts)
   overlaps.find_overlaps(ends, needs.find_ready_positions(calls, ends), rounds, edit verdicts)
   proof schedule.find_steps(calls, rounds, verdicts)
@@ -52,8 +55,10 @@ pub fn find_verdicts(calls: [Call], ends: [Size]) -> List<Verdict> {
 
 pub spec fn is_sound(calls: [Call], verdicts: [Verdict], at: Int, advice: Advice) -> Bool {
   advice.anchor <= at < min(calls.size, verdicts.size)
-    and calls[at].access is :read
-    and saw_same_data(calls, at, at)
+    and match calls[at].access {
+      :read => saw_same_data(calls, at, at)
+      :write => advice.fix is :batch and is_marked_write(calls[at]) and ran_alone(calls, at)
+    }
     and match advice.fix {
       :reuse => is_redundant(calls, advice.anchor, at)
         and not (verdicts[advice.anchor] is :advise(other) and other.fix is :reuse)

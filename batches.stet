@@ -1,11 +1,12 @@
-// Finds the fan-outs: reads of one shape, from one site, that could be sent as a single call.
+// Finds the fan-outs: reads or marked writes of one shape, from one site, that could be sent as a
+// single call.
 
-import ./call { Call }
-import ./findings { Advice, Verdict, only_advised }
+import ./call { Access, Call }
+import ./findings { Advice, Verdict, may_take, only_advised }
 import ./rules { are_one_kind }
 
 // Keeping a batch within one round also keeps two batches from each needing the other.
-type Kind { site: Text, shape: Text, tables: List<Text>, round: Size }
+type Kind { site: Text, shape: Text, access: Access, tables: List<Text>, round: Size }
 
 pub fn find_batches(calls: [Call], rounds: [Size], edit verdicts: [Verdict]) {
   claim only_advised(old verdicts, verdicts, :batch)
@@ -16,18 +17,26 @@ pub fn find_batches(calls: [Call], rounds: [Size], edit verdicts: [Verdict]) {
     invariant only_advised(old verdicts, verdicts, :batch)
     invariant every seen, at in firsts {
       at < min(position, min(verdicts.size, rounds.size))
-        and (old verdicts)[at] is :undecided
-        and (verdicts[at] is :undecided
+        and may_take(:batch, (old verdicts)[at])
+        and (verdicts[at] == (old verdicts)[at]
           or verdicts[at] == :advise(Advice { fix: :batch, anchor: at }))
         and rounds[at] == seen.round
         and calls[at].site == seen.site
         and calls[at].shape == seen.shape
+        and calls[at].access == seen.access
         and calls[at].tables == seen.tables
     }
 
-    if verdicts[position] is not :undecided { continue }
+    if verdicts[position] is not :undecided | :batchable_write { continue }
 
-    kind = Kind { site: call.site, shape: call.shape, tables: call.tables, round: rounds[position] }
+    kind = Kind {
+      site: call.site,
+      shape: call.shape,
+      access: call.access,
+      tables: call.tables,
+      round: rounds[position],
+    }
+
     first = firsts.get(kind) else {
       firsts[kind] = position
       continue
@@ -46,7 +55,7 @@ pub spec fn match_their_firsts(
   after: [Verdict],
 ) -> Bool {
   after.size == before.size and every at in 0..after.size {
-    if before[at] is :undecided and after[at] is :advise(advice) {
+    if may_take(:batch, before[at]) and after[at] is :advise(advice) {
       advice.anchor <= at < rounds.size
         and after[advice.anchor] == after[at]
         and rounds[at] == rounds[advice.anchor]

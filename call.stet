@@ -9,6 +9,8 @@ pub data Call {
   shape: Text,
   // A call that changes anything, takes a lock or ends a transaction is a write.
   access: Access,
+  // Marks a write that may succeed or fail together with others. It means nothing on a read.
+  is_batchable: Bool = false,
   // The tables, collections or other stores that it touches. If it names none, it may touch any.
   tables: List<Text> = [],
   // The rows that it touches. If it names none of a table that it lists, it may touch them all.

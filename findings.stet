@@ -6,14 +6,15 @@ import ./rules { counts_calls_once, has_exact_saving, is_ascending, is_still_mad
 import ./waits { find_waits }
 
 // - reuse: The calls repeat an earlier read, and could use its result.
-// - batch: The calls fetch one item each, and could be one call.
+// - batch: The calls read or write one item each, and could be one call.
 // - overlap: The calls are independent but waited for each other, and could be started together.
 pub type Fix = reuse | batch | overlap
 
 pub data Advice { fix: Fix, anchor: Size }
 
-// A call that's `undecided` is a read that could be moved, and that no fix has taken yet.
-pub type Verdict = leave_alone | undecided | advise(Advice)
+// A call that's `undecided` is a read that could be moved, and that no fix has taken yet. A
+// `batchable_write` is a write that could be moved, but only by a batch.
+pub type Verdict = leave_alone | undecided | batchable_write | advise(Advice)
 
 // One fix, and the calls that it's for.
 pub data Finding {
@@ -101,11 +102,15 @@ pub spec fn has_all_advised(verdicts: [Verdict], positions: [Size], fix: Fix, an
   }
 }
 
-// Whether a pass changed only undecided verdicts, and only to advise this fix.
+pub spec fn may_take(fix: Fix, verdict: Verdict) -> Bool {
+  verdict is :undecided or (verdict is :batchable_write and fix is :batch)
+}
+
+// Whether a pass changed only the verdicts that this fix may take, and only to advise it.
 pub spec fn only_advised(before: [Verdict], after: [Verdict], fix: Fix) -> Bool {
   after.size == before.size and every position in 0..before.size {
     after[position] == before[position]
-      or (before[position] is :undecided
+      or (may_take(fix, before[position])
         and after[position] is :advise(advice)
         and advice.fix == fix)
   }

@@ -69,6 +69,7 @@ pub fn find_rereads(calls: [Call], versions: [Size?]) -> List<Verdict> {
 pub spec fn is_reread_verdict(calls: [Call], versions: [Size?], at: Int, verdict: Verdict) -> Bool {
   match verdict {
     :leave_alone => true
+    :batchable_write => false
     :undecided => 0 <= at < versions.size and versions[at] is not none
     :advise(advice) => advice.fix is :reuse
       and advice.anchor < at < min(calls.size, versions.size)

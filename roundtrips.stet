@@ -68,15 +68,15 @@ pub fn analyze(log: [Call]) -> Report fails FinishedBeforeStart | UnlistedTable 
     }
   }
 
-  // A batch's calls share a site, a shape and tables, and no write to the data of any two came
-  // between them.
+  // A batch's calls share a site, a shape and tables, and are all reads or all writes. No write to
+  // the data of any two came between them.
   claim if succeeds {
     every finding in result.findings {
       if finding.fix is :batch {
         every position in finding.calls {
           rules.are_one_kind(result.calls, finding.anchor, position)
             and every other in finding.calls {
-              rules.have_no_write_between(result.calls, other, position)
+              other == position or rules.have_no_write_between(result.calls, other, position)
             }
         }
       }
@@ -107,10 +107,18 @@ pub fn analyze(log: [Call]) -> Report fails FinishedBeforeStart | UnlistedTable 
     }
   }
 
-  // Only reads that overlapped no write to their data are moved or dropped.
+  // A read is only moved or dropped if it overlapped no write to its data. A write is only ever
+  // batched, and only if it's marked and overlapped no other call to its data.
   claim if succeeds {
     every finding in result.findings {
-      every position in finding.calls { rules.saw_same_data(result.calls, position, position) }
+      every position in finding.calls {
+        position < result.calls.size and match result.calls[position].access {
+          :read => rules.saw_same_data(result.calls, position, position)
+          :write => finding.fix is :batch
+            and result.calls[position].is_batchable
+            and rules.ran_alone(result.calls, position)
+        }
+      }
     }
   }
 
@@ -118,15 +126,6 @@ pub fn analyze(log: [Call]) -> Report fails FinishedBeforeStart | UnlistedTable 
   claim if succeeds {
     every finding in result.findings {
       if finding.fix is :batch | :overlap { rules.are_independent(result.calls, finding.calls) }
-    }
-  }
-
-  // Only reads are ever called waste.
-  claim if succeeds {
-    every finding in result.findings {
-      every position in finding.calls {
-        position < result.calls.size and result.calls[position].access is :read
-      }
     }
   }
 

@@ -51,6 +51,17 @@ pub spec fn is_before(calls: [Call], a: Int, b: Int) -> Bool {
   0 <= a < b < calls.size and calls[a].finish <= calls[b].start
 }
 
+pub spec fn is_marked_write(call: Call) -> Bool { call.access is :write and call.is_batchable }
+
+// Whether every other call to this one's data was over before it began, or began after it was over.
+pub spec fn ran_alone(calls: [Call], position: Int) -> Bool {
+  0 <= position < calls.size and every other in 0..calls.size {
+    if other != position and share_data(calls[other], calls[position]) {
+      is_before(calls, other, position) or is_before(calls, position, other)
+    }
+  }
+}
+
 pub spec fn are_identical_reads(a: Call, b: Call) -> Bool {
   a.access is :read
     and b.access is :read
@@ -99,6 +110,7 @@ pub spec fn are_one_kind(calls: [Call], a: Int, b: Int) -> Bool {
     and 0 <= b < calls.size
     and calls[a].site == calls[b].site
     and calls[a].shape == calls[b].shape
+    and calls[a].access == calls[b].access
     and calls[a].tables == calls[b].tables
 }
 

@@ -2,7 +2,7 @@
 
 import ./call { Call, are_ends }
 import ./peaks { Peaks }
-import ./rules { writes_data_of }
+import ./rules { share_data, writes_data_of }
 
 // Returns the version of the data that each read saw, which is the position by which all earlier
 // writes to its data had ended. A write has no version, and nor has a read that ran at the same
@@ -11,7 +11,7 @@ pub fn find_versions(calls: [Call], ends: [Size]) -> List<Size?> {
   proved require are_ends(calls, ends)
   claim are_versions(calls, ends, result, calls.size)
 
-  next_writes = find_next_writes(calls)
+  next_writes = find_next_among(calls, call => call.access is :write)
   var write_ends = Peaks.new(), versions = List<Size?>()
   for position, call in calls {
     invariant every write in 0..position {
@@ -27,29 +27,27 @@ pub fn find_versions(calls: [Call], ends: [Size]) -> List<Size?> {
   versions
 }
 
-// For each call, returns the position of the next write to its data, or the log's size.
-fn find_next_writes(calls: [Call]) -> List<Size> {
+// For each call, returns the position of the next call to its data that counts, or the log's size.
+pub fn find_next_among(calls: [Call], counts: pure fn(Call) -> Bool) -> List<Size> {
   claim result.size == calls.size
-  claim every read in 0..calls.size { has_no_write_until(calls, read, result[read]) }
+  claim every at in 0..calls.size {
+    every later in at + 1..calls.size {
+      if counts(calls[later]) and share_data(calls[later], calls[at]) { result[at] <= later }
+    }
+  }
 
-  // The nearest write is the one that's farthest from the end of the log.
-  var distances = Peaks.new(), next_writes = List<Size>.filled(calls.size, 0)
+  // The nearest call is the one that's farthest from the end of the log.
+  var distances = Peaks.new(), next_calls = List<Size>.filled(calls.size, 0)
   for position, call in reverse calls {
-    invariant every write in position..calls.size {
-      if calls[write].access is :write { distances.covers(calls[write], calls.size - write) }
+    invariant every later in position..calls.size {
+      if counts(calls[later]) { distances.covers(calls[later], calls.size - later) }
     }
 
-    next_writes[position] = calls.size - distances.highest(call)
-    if call.access is :write { distances.note(call, calls.size - position) }
+    next_calls[position] = calls.size - distances.highest(call)
+    if counts(call) { distances.note(call, calls.size - position) }
   }
 
-  next_writes
-}
-
-spec fn has_no_write_until(calls: [Call], read: Int, limit: Int) -> Bool {
-  0 <= read < calls.size and every write in read + 1..calls.size {
-    if writes_data_of(calls[write], calls[read]) { limit <= write }
-  }
+  next_calls
 }
 
 // Whether these are the versions of the first `count` calls.

@@ -102,6 +102,6 @@ test "polling for a change isn't a fan-out" {
   expect analyze(in_turn([user(1, "state:new"), user(1, "state:ready")])).findings == []
 }
 
-test "writes aren't batched" {
+test "unmarked writes aren't batched" {
   expect analyze(in_turn([put("users", "user:1"), put("users", "user:2")])).findings == []
 }

@@ -20,6 +20,8 @@ pub fn put(table_name: Str, arguments: Str = "", returned: Str = "") -> Call {
   Call { ..get(table_name, arguments, returned), shape: "put {table_name}", access: :write }
 }
 
+pub fn marked(call: Call) -> Call { Call { ..call, is_batchable: true } }
+
 // Has a call name some rows, which are written as in "users/7 posts/1".
 pub fn naming(rows: Str, call: Call) -> Call {
   Call { ..call, rows: rows.words().map(word => parse_row(word)) }

@@ -1,23 +1,26 @@
 // Checks reports on random logs against the plain versions of the rules.
 
-import roundtrips { Call, Fix, Link, Report, analyze }
+import roundtrips { Access, Call, Fix, Link, Report, analyze }
 import ./logs { in_turn }
 import ./plain {
-  all_needs, last_asked, longest_chains, most_in_turn, new_reads, positions, was_ready,
-  saw_same_data, with_fix, is_before, started_with,
+  all_needs, batchable_writes, last_asked, longest_chains, most_in_turn, new_reads, positions,
+  was_ready, saw_same_data, with_fix, is_before, started_with,
 }
 import ./random_logs { on_random_reports }
 
 test "the random logs have every kind of finding" {
-  var counts = Map<Fix, Int>()
+  var counts = Map<(Fix, Access), Int>()
   for seed in 0..10 {
     on_random_reports(
       u64(seed),
-      report => for finding in report.findings { counts.increment(finding.fix) },
+      report => for finding in report.findings {
+        counts.increment((finding.fix, report.calls[finding.anchor].access))
+      },
     )
   }
 
-  expect Fix.all.all(fix => (counts.get(fix) else 0) >= 10)
+  expect Fix.all.all(fix => (counts.get((fix, :read)) else 0) >= 10)
+  expect (counts.get((:batch, :write)) else 0) >= 10
 }
 
 test "each argument is linked to the first earlier call that returned it" (seed: u64) {
@@ -59,6 +62,7 @@ test "a reused result is the one that the reread got, and is still fetched" (see
         expect Call {
           ..report.calls[at],
           site: original.site,
+          is_batchable: original.is_batchable,
           start: original.start,
           finish: original.finish,
         } == original
@@ -67,21 +71,24 @@ test "a reused result is the one that the reread got, and is still fetched" (see
   )
 }
 
-test "new reads of one kind share a batch exactly when they're equally deep" (seed: u64) {
+test "new reads or marked writes of one kind share a batch exactly when they're equally deep" (
+  seed: u64,
+) {
   on_random_reports(seed, report => {
     calls = report.calls
     chains = longest_chains(calls)
     batches = with_fix(report, :batch)
-    fresh = new_reads(calls)
+    fresh = new_reads(calls) + batchable_writes(calls)
     for a in 0..calls.size {
       for b in 0..a {
         is_one_kind = calls[a].site == calls[b].site
           and calls[a].shape == calls[b].shape
+          and calls[a].access == calls[b].access
           and calls[a].tables == calls[b].tables
         is_batched = batches.any(f => f.calls.has(a) and f.calls.has(b))
         expect is_batched
           == (fresh.has(a) and fresh.has(b) and is_one_kind and chains[a] == chains[b])
-        if is_batched { expect saw_same_data(calls, a, b) }
+        if is_batched and calls[a].access is :read { expect saw_same_data(calls, a, b) }
       }
     }
   })

@@ -82,6 +82,18 @@ pub fn new_reads(calls: [Call]) -> List<Int> {
   positions(calls.size).filter(i => saw_same_data(calls, i, i) and last_asked(calls, i) is none)
 }
 
+fn ran_at_once(calls: [Call], a: Int, b: Int) -> Bool {
+  a != b and not is_before(calls, a, b) and not is_before(calls, b, a)
+}
+
+// The writes that could be moved: they're marked, and overlap no other call to their data.
+pub fn batchable_writes(calls: [Call]) -> List<Int> {
+  all = positions(calls.size)
+  all
+    .filter(w => calls[w].access is :write and calls[w].is_batchable)
+    .filter(w => not all.any(i => ran_at_once(calls, w, i) and share_data(calls[w], calls[i])))
+}
+
 // Whether all that one call needs was over when another started.
 pub fn was_ready(calls: [Call], at: Int, other: Int) -> Bool {
   positions(at).all(i => not needs_directly(calls, at, i) or is_before(calls, i, other))

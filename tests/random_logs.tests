@@ -76,12 +76,15 @@ fn long_log(edit rng: random.Rng) -> List<Call> {
 }
 
 // It's more like a job: a few statements are run over and over, on a few rows. A call may name rows
-// of all of its tables, of some or of none, and the tables use the same keys.
+// of all of its tables, of some or of none, and the tables use the same keys. Most calls are
+// marked.
 fn row_log(edit rng: random.Rng, most_calls: Int) -> List<Call> {
-  tables: List<List<Text>> = [["a"], ["a"], ["b"], ["a", "b"]]
-  row_keys = List.filled_by(2 + rng.below(most_calls / 2), n => "{n}")
+  tables: List<List<Text>> = [["a"], ["b"], ["a", "b"]]
+  row_keys = List.filled_by(2 + rng.below(most_calls), n => "{n}")
   keys = List.filled_by(4 + rng.below(most_calls), n => "key:{n}")
-  write_odds = 2 + rng.below(3)
+  table_count = 1 + rng.below(tables.size)
+  site_count = 1 + rng.below(2)
+  writes_in_four = 1 + rng.below(3)
   is_concurrent = rng.below(2) == 0
   var log = List<Call>(), start = 0ms, finish = 0ms
   for _ in 0..rng.below(most_calls + 1) {
@@ -90,22 +93,24 @@ fn row_log(edit rng: random.Rng, most_calls: Int) -> List<Call> {
     if log.size > 0 and rng.below(5) == 0 {
       var repeat = Call { ..log[rng.below(log.size)], start, finish }
       if rng.below(4) == 0 { repeat.rows.reverse() }
+      if rng.below(4) == 0 { repeat.is_batchable = not repeat.is_batchable }
       log.push(repeat)
       continue
     }
 
-    listed: List<Text> = if rng.below(20) == 0 { [] } else { tables[rng.below(tables.size)] }
+    listed: List<Text> = if rng.below(20) == 0 { [] } else { tables[rng.below(table_count)] }
     var rows = List<Row>()
     for name in listed {
-      for _ in 0..[0, 1, 1, 1, 1, 2][rng.below(6)] {
+      for _ in 0..[0, 1, 1, 1, 1, 1, 1, 2][rng.below(8)] {
         rows.push(Row { table: name, key: row_keys[rng.below(row_keys.size)] })
       }
     }
 
     log.push(Call {
-      site: "site {rng.below(2)}",
+      site: "site {rng.below(site_count)}",
       shape: "shape",
-      access: if rng.below(write_odds) == 0 { :write } else { :read },
+      access: if rng.below(4) < writes_in_four { :write } else { :read },
+      is_batchable: rng.below(4) > 0,
       tables: listed,
       rows,
       arguments: some_of(edit rng, keys, 1),
