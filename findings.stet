@@ -1,7 +1,7 @@
 // Each call gets one verdict, and the calls that share a verdict make up a finding. That's what
 // keeps a call from being counted twice.
 
-import ./call { Call, are_ends }
+import ./call { Access, Call, are_ends }
 import ./rules { counts_calls_once, has_exact_saving, is_ascending, is_still_made, share_no_calls }
 import ./waits { find_waits }
 
@@ -19,6 +19,8 @@ pub type Verdict = leave_alone | undecided | batchable_write | advise(Advice)
 // One fix, and the calls that it's for.
 pub data Finding {
   fix: Fix,
+  // Whether the calls are reads or writes. Only a batch can be of writes.
+  access: Access = :read,
   // For a reuse, the read whose result should be reused. Otherwise the first of the calls.
   anchor: Size,
   // The calls that the fix is for, in order. None of them is in any other finding.
@@ -35,6 +37,7 @@ pub fn gather_findings(calls: [Call], verdicts: [Verdict], ends: [Size]) -> List
   }
 
   claim every finding in result { counts_calls_once(finding) and finding.calls.size > 0 }
+  claim every finding in result { finding.access == calls[finding.calls[0]].access }
   claim every finding in result { has_exact_saving(calls, finding) }
   claim every finding in result {
     has_all_advised(verdicts, finding.calls, finding.fix, finding.anchor)
@@ -79,7 +82,8 @@ pub fn gather_findings(calls: [Call], verdicts: [Verdict], ends: [Size]) -> List
     }
 
     if saved.is_empty() { continue }
-    findings.push(Finding { fix: advice.fix, anchor: advice.anchor, calls: members, saved })
+    access = calls[members[0]].access
+    findings.push(Finding { fix: advice.fix, access, anchor: advice.anchor, calls: members, saved })
   }
 
   findings

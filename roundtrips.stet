@@ -112,12 +112,14 @@ pub fn analyze(log: [Call]) -> Report fails FinishedBeforeStart | UnlistedTable 
   claim if succeeds {
     every finding in result.findings {
       every position in finding.calls {
-        position < result.calls.size and match result.calls[position].access {
-          :read => rules.saw_same_data(result.calls, position, position)
-          :write => finding.fix is :batch
-            and result.calls[position].is_batchable
-            and rules.ran_alone(result.calls, position)
-        }
+        position < result.calls.size
+          and result.calls[position].access == finding.access
+          and match finding.access {
+            :read => rules.saw_same_data(result.calls, position, position)
+            :write => finding.fix is :batch
+              and result.calls[position].is_batchable
+              and rules.ran_alone(result.calls, position)
+          }
       }
     }
   }

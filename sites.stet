@@ -1,6 +1,6 @@
 // Adds up the findings by call site, which is where a programmer would make each fix.
 
-import ./call { Call }
+import ./call { Access, Call }
 import ./findings { Finding, Fix }
 import ./links { Link }
 import ./rules {
@@ -13,6 +13,8 @@ pub data Site { name: Text, call_count: Size, savings: List<Saving> }
 // What one kind of fix would save on one shape of call at a site.
 pub data Saving {
   fix: Fix,
+  // A batch of writes is counted apart from a batch of reads, even if their shape is the same.
+  access: Access = :read,
   shape: Text,
   round_trips: Size,
   // Where the original read was made for a reuse, where the arguments came from for a batch, and
@@ -34,7 +36,7 @@ pub fn tally_sites(calls: [Call], links: [List<Link>], findings: [Finding]) -> L
 
   var sites = count_calls(calls)
   savings = add_up_savings(calls, links, findings)
-  for (name, _, _), saving in savings {
+  for (name, _, _, _), saving in savings {
     invariant are_counted(calls, sites)
     invariant every key, site in sites {
       listed_waste(site) + saved_at(_rest.entry_list(), key) == saved_at(savings.entry_list(), key)
@@ -80,23 +82,23 @@ spec fn are_counted(calls: [Call], sites: Map<Text, Site>) -> Bool {
   }
 }
 
-// Returns the saving for each site, shape and fix.
+// Returns the saving for each site, shape, fix and access.
 fn add_up_savings(
   calls: [Call],
   links: [List<Link>],
   findings: [Finding],
-) -> Map<(Text, Text, Fix), Saving> {
+) -> Map<(Text, Text, Fix, Access), Saving> {
   claim every name: Text {
     saved_at(result.entry_list(), name) == waste_at(calls, findings, name)
   }
 
-  var savings = Map<(Text, Text, Fix), Saving>()
+  var savings = Map<(Text, Text, Fix, Access), Saving>()
   for done, finding in findings {
     invariant every name: Text {
       saved_at(savings.entry_list(), name) == waste_at(calls, findings[..done], name)
     }
 
-    fix = finding.fix
+    (fix, access) = (finding.fix, finding.access)
     for index, position in finding.saved {
       invariant every name: Text {
         saved_at(savings.entry_list(), name)
@@ -104,8 +106,9 @@ fn add_up_savings(
       }
 
       call = calls[position]
-      edit saving = savings.get_or_insert_by((call.site, call.shape, fix), () => Saving {
+      edit saving = savings.get_or_insert_by((call.site, call.shape, fix, access), () => Saving {
         fix,
+        access,
         shape: call.shape,
         round_trips: 0,
         related_sites: Set(),
@@ -123,7 +126,7 @@ fn add_up_savings(
   savings
 }
 
-spec fn saved_at(savings: [MapEntry<(Text, Text, Fix), Saving>], site: Text) -> Int {
+spec fn saved_at(savings: [MapEntry<(Text, Text, Fix, Access), Saving>], site: Text) -> Int {
   savings.sum(entry => if entry.key.0 == site { entry.value.round_trips } else { 0 })
 }
 
@@ -160,6 +163,7 @@ Saving is Shown {
       :overlap => "could start together with {related}"
     }
 
-    "{@fix.name} saves {@round_trips}: `{@shape}` {reason}"
+    suffix = if @access is :write { " (writes)" } else { "" }
+    "{@fix.name} saves {@round_trips}: `{@shape}` {reason}{suffix}"
   }
 }

@@ -100,6 +100,10 @@ fn sites_to_look_at(calls: [Call], finding: Finding, saved: Size) -> List<Text> 
   suppliers
 }
 
+fn is_saving_for(saving: Saving, finding: Finding, call: Call) -> Bool {
+  saving.fix == finding.fix and saving.shape == call.shape and saving.access == call.access
+}
+
 // Goes through the saved calls one at a time, and leaves the savings in the order they're met.
 fn savings_at(report: Report, name: Str) -> List<Saving> {
   var savings = List<Saving>()
@@ -108,11 +112,11 @@ fn savings_at(report: Report, name: Str) -> List<Saving> {
       call = report.calls[at]
       if call.site != name { continue }
 
-      index = savings.find_where(saving => saving.fix == finding.fix and saving.shape == call.shape)
-        else savings.size
+      index = savings.find_where(saving => is_saving_for(saving, finding, call)) else savings.size
       if index == savings.size {
         savings.push(Saving {
           fix: finding.fix,
+          access: call.access,
           shape: call.shape,
           round_trips: 0,
           related_sites: Set(),
@@ -150,9 +154,7 @@ test "every site that a fix involves is named by one of the savings that it's co
         site = sites.first_where(site => site.name == call.site) else panic("it made a call")
         named.add(site.name)
         for saving in site.savings {
-          if saving.fix == finding.fix and saving.shape == call.shape {
-            named.add_all(saving.related_sites)
-          }
+          if is_saving_for(saving, finding, call) { named.add_all(saving.related_sites) }
         }
       }
 

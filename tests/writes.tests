@@ -102,3 +102,31 @@ test "the mark means nothing on a read" {
   log = in_turn([get("users", "user:1"), marked(get("users", "user:1")), marked(get("users"))])
   expect groups(:reuse, log) == [[1]] and groups(:batch, log) == [[0, 2]]
 }
+
+test "a batch of writes has its own line in the report" {
+  expect "{analyze(job(has_marks: true, has_rows: true))}" == """
+    101 calls, 98 round trips to save
+    job:4: 50 calls
+      batch saves 49: `get posts` is called for each item from job:3
+    job:5: 50 calls
+      batch saves 49: `update post` is called for each item from job:3 (writes)
+    """
+}
+
+test "batches of reads and of writes are told apart, even with one site and one shape" {
+  reads = [3, 4].map(id => Call { ..note(id), access: :read })
+  report = analyze(in_turn([note(1), note(2)] + reads + [note(5)]))
+  expect report.findings == [
+    Finding { fix: :batch, access: :write, anchor: 0, calls: [0, 1, 4], saved: [1, 4] },
+    Finding { fix: :batch, access: :read, anchor: 2, calls: [2, 3], saved: [3] },
+  ]
+
+  expect report.sites()[0].savings.map(saving => (saving.access, saving.round_trips))
+    == [(:write, 2), (:read, 1)]
+  expect "{report}" == """
+    5 calls, 3 round trips to save
+    notes: 5 calls
+      batch saves 2: `put notes` is called for one item at a time (writes)
+      batch saves 1: `put notes` is called for one item at a time
+    """
+}
