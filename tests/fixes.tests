@@ -2,7 +2,7 @@
 // has to get to the end, and every call has to see the data that it saw before.
 
 import random
-import roundtrips { Call, Report, analyze }
+import roundtrips { Call, Report, Row, analyze }
 import ./logs { during, get, in_turn, put }
 import ./plain { needs_directly, positions, with_fix, writes_data_of }
 import ./random_logs { on_random_reports }
@@ -32,11 +32,11 @@ fn answer(calls: [Call], sent: [Size], at: Size) -> List<Size> {
   sent.filter(write => writes_data_of(calls[write], calls[at])).sorted()
 }
 
-// Takes the steps in any order that gives each what it needs, and returns the round trips made.
-fn run_fixed(report: Report, edit rng: random.Rng) -> Int {
+// Takes the steps in any order that gives each what it needs, and returns them in that order.
+fn run_fixed(report: Report, edit rng: random.Rng) -> List<Step> {
   calls = report.calls
   needs = List.filled_by(calls.size, at => positions(at).filter(i => needs_directly(calls, at, i)))
-  var steps = fixed_program(report), sent = List<Size>(), round_trips = 0
+  var steps = fixed_program(report), sent = List<Size>(), taken = List<Step>()
   var answers = Map<Size, List<Size>>()
   while not steps.is_empty() {
     ready = positions(steps.size).filter(index => {
@@ -54,29 +54,76 @@ fn run_fixed(report: Report, edit rng: random.Rng) -> Int {
       }
     }
 
-    if step.reused is none {
-      sent.extend(step.calls)
-      round_trips += 1
-    }
+    if step.reused is none { sent.extend(step.calls) }
+    taken.push(step)
   }
 
   for at in 0..calls.size {
     expect answers[at] == answer(calls, List.filled_by(at, i => i), at)
   }
 
-  round_trips
+  taken
 }
+
+fn round_trips(steps: [Step]) -> Int { steps.count(step => step.reused is none) }
 
 test "with every fix made, the program finishes and each call sees what it did" (seed: u64) {
   var rng = random.new(seed)
   on_random_reports(seed, report => { _ = run_fixed(report, edit rng) })
 }
 
+// Each row that a log names, another row of each table, and a row of a table that no call lists.
+fn rows_to_watch(calls: [Call]) -> Set<Row> {
+  tables = calls.flat_map(call => call.tables) + ["unlisted"]
+  Set.of(calls.flat_map(call => call.rows) + tables.map(name => Row { table: name, key: "other" }))
+}
+
+fn may_touch(call: Call, row: Row) -> Bool {
+  call.tables == []
+    or call.rows.has(row)
+    or (call.tables.has(row.table) and not call.rows.any(named => named.table == row.table))
+}
+
+// The writes that one row got, in order, and how many of them each of its reads saw.
+data History { writes: List<Size> = [], seen: Map<Size, Size> = Map() }
+
+// The backend takes a step's calls backward, since it needn't keep their order.
+fn history_of(row: Row, calls: [Call], steps: [Step]) -> History {
+  var history = History {}
+  for step in steps {
+    for at in step.calls.reversed().filter(at => may_touch(calls[at], row)) {
+      if step.reused is some(original) {
+        history.seen[at] = history.seen[original]
+      } else if calls[at].access is :write {
+        history.writes.push(at)
+      } else {
+        history.seen[at] = history.writes.size
+      }
+    }
+  }
+
+  history
+}
+
+test "with every fix made, each row gets the same writes in order, and its reads see the same" (
+  seed: u64,
+) {
+  var rng = random.new(seed)
+  on_random_reports(seed, report => {
+    calls = report.calls
+    as_logged = List.filled_by(calls.size, at => Step { calls: [at] })
+    fixed = run_fixed(report, edit rng)
+    for row in rows_to_watch(calls) {
+      expect history_of(row, calls, fixed) == history_of(row, calls, as_logged)
+    }
+  })
+}
+
 test "calls that were made in turn take exactly the reported waste fewer round trips" (seed: u64) {
   var rng = random.new(seed)
   on_random_reports(seed, original => {
     report = analyze(in_turn(original.calls)) catch e { panic("{e}") }
-    expect run_fixed(report, edit rng) == report.calls.size - report.waste()
+    expect round_trips(run_fixed(report, edit rng)) == report.calls.size - report.waste()
   })
 }
 
@@ -126,5 +173,5 @@ test "a result can be reused from a batch, or from an overlap" (seed: u64) {
     == [(:overlap, 0), (:batch, 2), (:reuse, 2), (:reuse, 1)]
 
   var rng = random.new(seed)
-  expect run_fixed(report, edit rng) == 3
+  expect round_trips(run_fixed(report, edit rng)) == 3
 }
