@@ -1,7 +1,7 @@
 // Runs large logs through the package. If any step compared every pair of calls, this would take
 // hours. Pass a number to try another size.
 
-import roundtrips { Budget, Call, OverBudget, analyze }
+import roundtrips { Budget, Call, OverBudget, Row, analyze }
 
 data WrongWaste { found: Int, expected: Int }
 data BadSize {}
@@ -19,12 +19,55 @@ fn call(position: Int, site: Str, take arguments: List<Text>, take returned: Lis
   }
 }
 
+fn row(id: Int) -> Row { Row { table: "items", key: "{id}" } }
+
+fn read_row(position: Int, id: Int) -> Call {
+  Call { ..call(position, "read", ["{id}"], []), rows: [row(id)] }
+}
+
+fn write_row(position: Int, id: Int) -> Call {
+  Call { ..read_row(position, id), site: "write", access: :write, is_batchable: true }
+}
+
 fn measure(title: Str, log: [Call], expected: Int) {
   start = Clock.monotonic()
   report = analyze(log)
   report.check(Budget { max_calls: 1, max_calls_per_site: 1, max_waste: 0 }) catch OverBudget(_) {}
   Console.print("{title}: {log.size} calls in {Clock.monotonic() - start}")
   if report.waste() != expected { fail WrongWaste { found: report.waste(), expected } }
+}
+
+fn measure_rows(size: Int) {
+  measure("an import", List.filled_by(size, i => write_row(i, i)), size - 1)
+  measure("writes to one row", List.filled_by(size, i => write_row(i, 0)), 0)
+
+  pairs = size / 2
+  measure(
+    "a read and a write of each row",
+    List.filled_by(2 * pairs, i => {
+      if i % 2 == 0 { read_row(i, i / 2) } else { write_row(i, i / 2) }
+    }),
+    2 * (pairs - 1),
+  )
+
+  measure(
+    "reads of one row amid writes to others",
+    List.filled_by(2 * pairs, i => {
+      if i % 2 == 0 { read_row(i, -1) } else { write_row(i, i / 2) }
+    }),
+    2 * (pairs - 1),
+  )
+
+  measure(
+    "a search after each write",
+    List.filled_by(size, i => {
+      if i % 2 == 0 { write_row(i, i) } else { call(i, "search", [], []) }
+    }),
+    0,
+  )
+
+  rows = List.filled_by(size, id => row(id))
+  measure("reads of every row by key", List.filled_by(3, i => Call { ..read_row(i, 0), rows }), 2)
 }
 
 fn main() {
@@ -48,4 +91,5 @@ fn main() {
   })
 
   measure("a write after each read", mixed, 0)
+  measure_rows(size)
 }
