@@ -52,14 +52,26 @@ pub fn Peaks.highest(self, call: Call) -> Size {
   if call.tables.is_empty() { return @on_any_table }
 
   var highest = @on_all_tables
-  for name in call.tables {
+  for at, name in call.tables {
+    invariant @on_all_tables <= highest and every done in call.tables[..at] {
+      (if @on_all_rows.get(done) is some(peak) { peak <= highest })
+        and (if may_touch_all_of(call, done) and @on_some_rows.get(done) is some(peak) {
+          peak <= highest
+        })
+    }
+
     if @on_all_rows.get(name) is some(peak) { highest = max(highest, peak) }
     if not call.names_rows_of(name) and @on_some_rows.get(name) is some(peak) {
       highest = max(highest, peak)
     }
   }
 
-  for row in call.rows {
+  spec by_tables = highest
+  for at, row in call.rows {
+    invariant by_tables <= highest and every done in call.rows[..at] {
+      if @by_row.get(done) is some(peak) { peak <= highest }
+    }
+
     if @by_row.get(row) is some(peak) { highest = max(highest, peak) }
   }
 
