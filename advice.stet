@@ -7,8 +7,8 @@ import ./needs
 import ./overlaps
 import ./rereads
 import ./rules {
-  are_one_kind, depends_on, is_marked_write, is_redundant, ran_alone, saw_same_data,
-  started_together, was_ready,
+  are_one_kind, depends_on, have_no_write_between, is_marked_write, is_redundant, ran_alone,
+  saw_same_data, started_together, was_ready,
 }
 import ./schedule
 import ./versions
@@ -66,4 +66,13 @@ pub spec fn is_sound(calls: [Call], verdicts: [Verdict], at: Int, advice: Advice
       :overlap => verdicts[advice.anchor] == verdicts[at]
         and (at == advice.anchor or was_ready(calls, at, advice.anchor))
     }
+}
+
+// A write between two calls to its data would make the later one need the earlier.
+pub proof fn no_write_is_between(calls: [Call], a: Int, b: Int) {
+  require 0 <= a < calls.size, 0 <= b < calls.size, a != b
+  require not depends_on(calls, a, b), not depends_on(calls, b, a)
+  require saw_same_data(calls, a, a) or ran_alone(calls, a)
+  require saw_same_data(calls, b, b) or ran_alone(calls, b)
+  claim have_no_write_between(calls, a, b)
 }

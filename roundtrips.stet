@@ -41,6 +41,18 @@ pub type Report {
 // started at the same time are taken to have been made in the order given.
 pub fn analyze(log: [Call]) -> Report fails FinishedBeforeStart | UnlistedTable {
   claim succeeds == every entry in log { rules.is_well_formed(entry) }
+
+  // The first bad call is reported, and for its times if those are backward.
+  claim if fails FinishedBeforeStart(e) {
+    rules.is_first_bad_call(log, e.position, e.site)
+      and log[e.position].finish < log[e.position].start
+  }
+
+  claim if fails UnlistedTable(e) {
+    rules.is_first_bad_call(log, e.position, e.site)
+      and rules.only_lacks_table(log[e.position], e.table)
+  }
+
   claim if succeeds {
     is_permutation(result.calls, log) and rules.is_in_start_order(result.calls)
   }
@@ -58,6 +70,24 @@ pub fn analyze(log: [Call]) -> Report fails FinishedBeforeStart | UnlistedTable 
           rules.is_redundant(result.calls, finding.anchor, position)
         }
       }
+    }
+  }
+
+  // Nor if a write that may have touched any one of its rows did.
+  claim if succeeds {
+    every finding in result.findings {
+      if finding.fix is :reuse {
+        every position in finding.calls {
+          rules.rows_were_unchanged(result.calls, finding.anchor, position)
+        }
+      }
+    }
+  }
+
+  // No write is dropped.
+  claim if succeeds {
+    every position, entry in result.calls {
+      if entry.access is :write { rules.is_still_made(result.findings, position) }
     }
   }
 
@@ -143,7 +173,8 @@ pub fn analyze(log: [Call]) -> Report fails FinishedBeforeStart | UnlistedTable 
     }
   }
 
-  // All of the fixes can be made together, and no call is then left waiting for itself.
+  // All of the fixes can be made together, and no call is then left waiting for itself. Each
+  // row still gets its writes in order, and each read sees what it saw before.
   claim if succeeds { rules.can_all_be_made(result.calls, result.findings) }
 
   // No call is counted toward more than one saving.
@@ -161,6 +192,16 @@ pub fn analyze(log: [Call]) -> Report fails FinishedBeforeStart | UnlistedTable 
       fix: finding.fix,
       anchor: finding.anchor,
     })
+  }
+
+  prove every finding in found {
+    every a in finding.calls {
+      every b in finding.calls {
+        if finding.fix is :batch and a != b { rules.have_no_write_between(calls, a, b) }
+      }
+    }
+  } by {
+    if finding.fix is :batch and a != b { advice.no_write_is_between(calls, a, b) }
   }
 
   proof schedule.steps_suit_findings(calls, verdicts, found)

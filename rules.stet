@@ -2,7 +2,7 @@
 // the code that they judge.
 
 import ./budget { Budget }
-import ./call { Call }
+import ./call { Call, Row }
 import ./findings { Finding }
 import ./links { Link }
 import ./sites { Site }
@@ -44,6 +44,17 @@ pub spec fn share_data(a: Call, b: Call) -> Bool {
 
 pub spec fn writes_data_of(write: Call, other: Call) -> Bool {
   write.access is :write and share_data(write, other)
+}
+
+// The promises about single rows are in these terms, and don't rely on `share_data` being right.
+pub spec fn may_touch(call: Call, row: Row) -> Bool {
+  call.tables.size == 0
+    or call.rows.has(row)
+    or (call.tables.has(row.table) and not any named in call.rows { named.table == row.table })
+}
+
+pub spec fn may_write_row_of(write: Call, other: Call) -> Bool {
+  write.access is :write and any row: Row { may_touch(write, row) and may_touch(other, row) }
 }
 
 // Whether one call was over before another began.
@@ -98,6 +109,17 @@ pub spec fn is_redundant(calls: [Call], original: Int, repeat: Int) -> Bool {
     and saw_same_data(calls, original, repeat)
 }
 
+// Whether no write that may have touched one of a reread's rows ran between its original's start
+// and the end of both.
+pub spec fn rows_were_unchanged(calls: [Call], original: Int, repeat: Int) -> Bool {
+  0 <= original < repeat < calls.size and every write in 0..calls.size {
+    if may_write_row_of(calls[write], calls[repeat]) {
+      is_before(calls, write, original)
+        or (is_before(calls, original, write) and is_before(calls, repeat, write))
+    }
+  }
+}
+
 // Only a reuse drops a call. A batch or an overlap still fetches what each of its calls did.
 pub spec fn is_still_made(findings: [Finding], position: Size) -> Bool {
   every finding in findings {
@@ -116,6 +138,17 @@ pub spec fn are_one_kind(calls: [Call], a: Int, b: Int) -> Bool {
 
 pub spec fn is_well_formed(call: Call) -> Bool {
   call.start <= call.finish and every row in call.rows { call.tables.has(row.table) }
+}
+
+pub spec fn is_first_bad_call(log: [Call], position: Size, site: Text) -> Bool {
+  position < log.size
+    and log[position].site == site
+    and every earlier in log[..position] { is_well_formed(earlier) }
+}
+
+// Whether a call's times are right, but it names a row of this table and doesn't list it.
+pub spec fn only_lacks_table(call: Call, name: Text) -> Bool {
+  call.start <= call.finish and not call.tables.has(name) and not may_touch_all_of(call, name)
 }
 
 pub spec fn is_in_start_order(calls: [Call]) -> Bool {
@@ -243,7 +276,38 @@ pub spec data Schedule { steps: [Int] }
 pub spec fn can_all_be_made(calls: [Call], findings: [Finding]) -> Bool {
   opaque
 
-  any schedule: Schedule { is_schedule(calls, findings, schedule) }
+  any schedule: Schedule {
+    is_schedule(calls, findings, schedule) and keeps_every_row(calls, findings, schedule)
+  }
+}
+
+// Whether each row gets its writes in the same order, and each read is made after the same writes
+// to its rows. A reread gets what its original saw.
+pub spec fn keeps_every_row(calls: [Call], findings: [Finding], schedule: Schedule) -> Bool {
+  (every position in 0..calls.size { sees_same_writes(calls, schedule, position, position) })
+    and every finding in findings {
+      if finding.fix is :reuse {
+        every position in finding.calls {
+          sees_same_writes(calls, schedule, position, finding.anchor)
+        }
+      }
+    }
+}
+
+// Whether the writes to a call's rows stay on the side of it that they were on, if it's answered in
+// the step of the source.
+pub spec fn sees_same_writes(
+  calls: [Call],
+  schedule: Schedule,
+  position: Int,
+  source: Int,
+) -> Bool {
+  steps = schedule.steps
+  0 <= source <= position < calls.size <= steps.size and every write in 0..calls.size {
+    if write != position and may_write_row_of(calls[write], calls[position]) {
+      if write < position { steps[write] < steps[source] } else { steps[source] < steps[write] }
+    }
+  }
 }
 
 // Each batch and each overlap is made in one step. A reread isn't made, so its original has to come

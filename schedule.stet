@@ -8,7 +8,7 @@
 import ./call { Call }
 import ./findings { Finding, Verdict, are_advised }
 import ./needs { are_rounds }
-import ./rules { Schedule, is_redundant, is_schedule, needs_directly, was_ready }
+import ./rules { Schedule, is_redundant, is_schedule, is_well_formed, needs_directly, was_ready }
 
 // The first call of the batch or overlap that a call is in, or else the call itself.
 pub spec fn leader(verdicts: [Verdict], at: Int) -> Int {
@@ -89,6 +89,7 @@ pub proof fn find_steps(calls: [Call], rounds: [Size], verdicts: [Verdict]) {
 
 pub proof fn steps_suit_findings(calls: [Call], verdicts: [Verdict], findings: [Finding]) {
   require has_steps(calls, verdicts), verdicts.size == calls.size
+  require every call in calls { is_well_formed(call) }
   require every finding in findings {
     are_advised(verdicts, finding.calls, finding.fix, finding.anchor)
   }
