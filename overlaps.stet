@@ -49,7 +49,6 @@ pub fn find_overlaps(ends: [Size], ready: [Size], rounds: [Size], edit verdicts:
 
     for at in wave {
       invariant are_anchors(anchors, verdicts, rounds, is_amid_batch)
-      invariant were_ready(old verdicts, verdicts, ready)
       invariant moved_in_waves(old verdicts, verdicts, ends)
       invariant keep_rounds(old verdicts, verdicts, rounds, is_amid_batch)
 

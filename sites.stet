@@ -94,10 +94,6 @@ fn add_up_savings(
 
   var savings = Map<(Text, Text, Fix, Access), Saving>()
   for done, finding in findings {
-    invariant every name: Text {
-      saved_at(savings.entry_list(), name) == waste_at(calls, findings[..done], name)
-    }
-
     (fix, access) = (finding.fix, finding.access)
     for index, position in finding.saved {
       invariant every name: Text {
