@@ -102,3 +102,12 @@ test "reads that each follow a write to their own row are batched" {
   expect groups(:batch, in_turn([put_user(1), user(1), put_user(2), user(2)])) == [[1, 3]]
   expect analyze(in_turn([user(1), put_user(2), user(2)])).findings == []
 }
+
+test "a batch may reorder unmarked writes, unless they name a row in common" {
+  lookup = get("session", "", "user:1")
+  first = naming("users/1", get("users", "user:1"))
+  expect groups(:batch, in_turn([lookup, first, put_user(1), put_user(2), user(2)])) == [[1, 4]]
+
+  ordered = [1, 2].map(id => naming("users/{id} users/order", put("users")))
+  expect groups(:batch, in_turn([lookup, first] + ordered + [user(2)])) == []
+}
