@@ -50,47 +50,94 @@ feed:11: 1 call
 
 [demo/main.stet](demo/main.stet) records a real run, including concurrent tasks, before and after the fixes. Run it with `stet run demo/main.stet`.
 
+## Rows and batched writes
+This job lists fifty posts, and then reads and updates each. It makes 101 calls where three would do. The package can see that because the calls name their `rows`, and the updates are marked `is_batchable`.
+
+```stet
+import local/roundtrips { Call, Row, analyze }
+
+fn on_posts(site: Str, shape: Str, position: Int) -> Call {
+  start = position * 5ms
+  Call { site, shape, access: :read, tables: ["posts"], start, finish: start + 5ms }
+}
+
+fn main() {
+  keys = List.filled_by(50, i => "post:{i + 1}")
+
+  // The listing is a search, so it names no rows.
+  var log: List<Call> = [Call { ..on_posts("job:3", "list posts", 0), returned_keys: keys }]
+  for key in keys {
+    row = Row { table: "posts", key }
+    log.push(Call { ..on_posts("job:4", "get post", log.size), arguments: [key], rows: [row] })
+    log.push(Call {
+      ..on_posts("job:5", "update post", log.size),
+      access: :write,
+      is_batchable: true,
+      arguments: [key],
+      rows: [row],
+    })
+  }
+
+  Console.print("{analyze(log)}")
+}
+```
+```text
+101 calls, 98 round trips to save
+job:4: 50 calls
+  batch saves 49: `get post` is called for each item from job:3
+job:5: 50 calls
+  batch saves 49: `update post` is called for each item from job:3 (writes)
+```
+
+A call that names no rows of a table that it lists may touch the whole table. Two calls touch *the same data* if they share a table, and either may touch all of it or both name the same row of it. So leaving rows out is always safe, but naming too few makes the advice wrong:
+- **Name the row for a lookup by key,** even if the row is missing, since an insert of it would change the answer.
+- **Never name rows for a search or a count.** Its answer depends on rows that it didn't return.
+- **A write must name every row that it changes,** including by cascades and triggers. If you can't tell which those are, list their table and name none of its rows. The same goes for rows that it only checks, such as a foreign key's parent.
+- **Spell each row one way.** Tables and keys are compared exactly, so `"7"` and `"07"` are different rows, and so are a user's id and their e-mail address.
+- **Only mark a write if it may succeed or fail together with others.** The mark means nothing on a read. Marked writes that name no rows touch the same data, so they aren't batched.
+
 ## Recording calls
 Wrap your backend's client, and make a `Call` for each call of one page, request or job. The advice is only as good as the log:
 - **Name a key's kind,** as in `"user:7"`, and spell it the same way in arguments and results. With bare numbers, user 7 looks like post 7, and savings are missed. Keys and table names are compared exactly.
 - **Return every value that a later call may pass,** such as foreign keys and cursors. If a call has to follow another for some other reason, such as a permission check, put a made-up key in the first one's `returned_keys` and the second one's `arguments`.
 - **Use `call.without_echoes()` if rows repeat what was passed,** such as a tenant's id. Otherwise each call seems to need the one before. Don't use it for a call that picks among its arguments, such as a filter, since later calls do need its answer.
 - **List every table that a call touches,** including those behind views and triggers. A call that lists none may touch any.
-- **Record as a `:write` whatever mustn't be moved or skipped,** such as a commit, a lock, a sequence's next value or a poll.
+- **Record as a `:write` whatever mustn't be moved or skipped,** such as a commit, a lock, a sequence's next value or a poll. Leave it unmarked, and list no tables for a commit, so that nothing is moved across it.
 - **Log a streamed call before the calls that use its rows,** and not when it finishes. If two calls have the same start, the log's order says which came first.
 - **Give a fake backend some delay.** Calls that take no time look as if they waited for each other.
 
 ## What it finds
 | Fix | The calls | Round trips saved |
 |-|-|-|
-| `:reuse` | Reads that match an earlier one in shape, tables, arguments and returned keys, with no write to those tables between | One for each |
-| `:batch` | Independent reads from one site, with the same shape and tables, and equally long chains of calls behind them | All but one |
+| `:reuse` | Reads that match an earlier one in shape, tables, rows, arguments and returned keys, with no write to their data between | One for each |
+| `:batch` | Independent reads, or independent marked writes, from one site, with the same shape and tables, and equally long chains of calls behind them. They may name different rows | All but one |
 | `:overlap` | Other independent reads that were made one after another | One for each wait, though the backend gets as many calls. Calls that were started together share a wait, so they all have to be able to move |
 
-`analyze(log)` returns a `Report`, which prints as above. It fails with `FinishedBeforeStart` if a call's times are backward.
+`analyze(log)` returns a `Report`, which prints as above. It fails with `FinishedBeforeStart` if a call's times are backward, and with `UnlistedTable` if a call names a row of a table that it doesn't list.
 
 | In a report | What it is |
 |-|-|
 | `calls` | The log in order of start time. The rest refer to calls by their positions here |
 | `links` | For each call, the earlier results that supplied its arguments |
-| `findings` | Each fix, with its `calls` and those that are `saved` |
-| `sites()` | Each site's calls and savings, with the most wasteful first |
+| `findings` | Each fix, with its `calls` and those that are `saved`. Its `access` is `:write` for a batch of writes |
+| `sites()` | Each site's calls and savings, with the most wasteful first. A saving has an `access` too |
 | `waste()` | The round trips that all of the fixes would save |
 | `check(budget)` | Fails with `OverBudget`, whose text names each breach and what to fix |
 
 A `Budget` has `max_calls`, and may have `max_calls_per_site` and `max_waste`. Set a limit on calls that's close to what you expect, since that catches a per-item fetch even where the log is too vague to suggest a fix.
 
-A million calls take one to four seconds.
+A million calls take one to four seconds, even if each names a row, and up to seven if each has its own site.
 
 ## What's proved
-These hold for every report. The claims are in [roundtrips.stet](roundtrips.stet), and their terms are in [rules.stet](rules.stet). A call *needs* an earlier one that returned one of its arguments, or that touched its tables if either is a write.
+These hold for every report. The claims are in [roundtrips.stet](roundtrips.stet), and their terms are in [rules.stet](rules.stet). A call *needs* an earlier one that returned one of its arguments, or that touched the same data if either is a write.
 
 **The advice is safe.**
-- A read is only called redundant if it's identical to an earlier one, and no write to its tables came between them or overlapped either. That earlier read is never called redundant itself, so it's still made.
-- A batch's calls share a site, a shape and tables, and no write to those tables came among them.
+- A read is only called redundant if it's identical to an earlier one, and no write that may have touched any of its rows came between them or overlapped either. That earlier read is never called redundant itself, so it's still made.
+- A batch's calls share a site, a shape and tables, and are all reads or all writes. No write came between two of them if it touched the data of both.
 - No call in a batch or an overlap needs another in it, directly or by way of other calls. All that an overlap's later calls need was over when its first one started.
-- Only reads are called waste, and never one that overlapped a write to its tables.
-- All of the fixes can be made together. There's an order in which each batch and each overlap is one step, every call comes after all that it needs, and a reused result arrives before any call that needed the reread.
+- A read gets no fix if it overlapped a write to its data.
+- A write is never reused or overlapped. It's only batched if it's marked, and overlapped no other call to its data.
+- All of the fixes can be made together. There's an order in which each batch and each overlap is one step, every call comes after all that it needs, and a reused result arrives before any call that needed the reread. In that order every write is still made exactly once, each row gets its writes in the same order, and every read comes after just the writes to its rows that it did before.
 
 **The numbers are right.**
 - A reuse saves each of its calls, and a batch all but its first. An overlap saves only calls that waited for another in it, and exactly one fewer than the most of its calls that ran one after another.
@@ -100,20 +147,21 @@ These hold for every report. The claims are in [roundtrips.stet](roundtrips.stet
 - `check` passes exactly when the number of calls, the waste that was found and the number of calls at each site are within their limits.
 
 **The log is read as it was given.**
-- The report has exactly the calls that it was given, in order of start time, and ties keep their order. A log is refused exactly when a call finished before it started.
+- The report has exactly the calls that it was given, in order of start time, and ties keep their order.
+- A log is refused exactly when a call finished before it started, or names a row of a table that it doesn't list. The failure gives the first such call's position and site. It's about the times if those are backward, and otherwise gives such a table.
 - Each argument that an earlier call returned is linked to the first call that did, and there are no other links.
 
-The proofs stop at the log, so they know nothing of a need or a write that wasn't recorded. They don't show that the package never panics, or how long it takes.
+The proofs stop at the log, so they know nothing of a need, a write or a row that wasn't recorded. They don't show that the package never panics, or how long it takes.
 
 ## What's only tested
 **That the waste is found.** A report with no findings would satisfy all of the above, and pass any `max_waste`. Random logs of up to 80 calls are checked against a plain model, which says exactly which reuses, batches and overlaps there should be. Some batches and waits are known to be missed ([NOTES.md](NOTES.md)). The limits on calls don't depend on what's found.
 
 These are checked on random logs too:
-- With every fix made, a program that's run against a pretend backend sees the same data. If its calls were made in turn, it makes exactly `waste()` fewer round trips.
+- With every fix made, a program that's run against a pretend backend sees the same data, row by row. If its calls were made in turn, it makes exactly `waste()` fewer round trips.
 - A caller that starts a few calls at a time, and waits for them all, waits less by exactly what the overlaps save.
 - Among the reads that are free to move and that no fix takes, none is left waiting for another that it could start with. The exceptions are a wait that it shares with a call that can't move there, and some waits amid a batch.
-- How a site's waste is split by fix and shape, and the sites that each saving points to. These include every site that has to change.
+- How a site's waste is split by fix, shape and access, and the sites that each saving points to. These include every site that has to change.
 - The order of the findings, of a call's links, of a site's savings, and of sites whose waste is equal.
 - The sites that `OverBudget` names, and their counts.
 
-The other details of a failure, the report's text and `without_echoes` are tested by examples, and a script runs logs of 200,000 calls.
+The other details of a failure, such as which of several unlisted tables it gives, the report's text and `without_echoes` are tested by examples, and a script runs logs of 200,000 calls.

@@ -98,8 +98,8 @@ pub fn analyze(log: [Call]) -> Report fails FinishedBeforeStart | UnlistedTable 
     }
   }
 
-  // A batch's calls share a site, a shape and tables, and are all reads or all writes. No write to
-  // the data of any two came between them.
+  // A batch's calls share a site, a shape and tables, and are all reads or all writes. No write
+  // came between two of them if it touched the data of both.
   claim if succeeds {
     every finding in result.findings {
       if finding.fix is :batch {
