@@ -1,7 +1,7 @@
 # Notes
 
 ## Open questions about the spec
-- **May a batch reorder unmarked writes to different rows?** It's taken that it may, since only each row's own writes have to keep their order. Say that a job reads row 1 by a key that it looked up, writes row 1, writes row 2 and then reads row 2. The reads are batched, so row 2 has to be written first. That was already so for different tables. Two writes keep their order if they name a made-up row in common.
+None.
 
 ## Rules that must always hold
 1. A repeated read is never called redundant if a write that may have touched any of its rows came between.
@@ -10,11 +10,15 @@
 4. All of a report's fixes can be made together, so its savings add up. Every write is then still made exactly once, each row gets its writes in the same order, and every read sees what it saw before.
 5. A write is never reused or overlapped, and an unmarked one is never waste. A batch never mixes reads and writes.
 6. A log passes its budget exactly when it's within every limit.
+7. A call that's left out is never waste, and never counts toward a limit.
+8. If no call is left out, the report is the same as with no list of sites.
 
 ## Other rules
 The owner has decided these:
 - **Data is told apart by row.** Two calls touch the same data if they share a table, and either may touch all of it or both name the same row of it. A call may touch all of a table that it lists and names no rows of, and anything if it lists no tables.
 - **Marked writes are batched as reads are,** unless they ran at the same time as any other call to the same data. The mark means nothing on a read.
+- **A batch may reorder unmarked writes to different rows,** since only each row's own writes have to keep their order. Say that a job reads row 1 by a key that it looked up, writes row 1, writes row 2 and then reads row 2. The reads are batched, so row 2 has to be written first.
+- **A call at a site that's left out gets no fix,** and no read is told to start with it. It's in no total and no list of sites. It stays among the report's calls and links, can have a log refused, and can supply a batch's items or a result to reuse.
 - **A call needs every supplier.** If several results had an argument, the call needs all of them. That includes a result that only echoes its own argument, since a filter's result looks just like that. This can hide a saving, but never invents one.
 - **An overlap counts as a round trip,** since the caller waits once and not twice. The backend still gets both calls.
 - **Calls don't record their task.** Calls that were started with no finish between them share one wait, which is only waste if they can all move. So a wait is missed if it's in exact step with another task, or if a write that nobody awaits was started with it. Any other needless wait counts, even if the page was waiting for something slower.
@@ -32,6 +36,8 @@ These follow from the spec, or fill its gaps:
 - A call goes to the first fix that can take it, in the order reuse, batch, overlap. So making the fixes can bring more to light, such as a batch that could overlap another read.
 - A batch can't always be made where its first call was. If a loop writes a row and then reads it, the reads are batched, and have to follow all of the writes.
 - Reads can only start with one that's between a batch's first and last calls if their chains of needs are as long as its chain. That goes for a batch of writes too.
-- Reads that shared a wait are only overlapped if they can all start with the same read. A reread among them holds nothing back.
+- Reads that shared a wait are only overlapped if they can all start with the same read. A reread among them holds nothing back, unless it's left out.
+- A call that's left out is still made, even if it's a reread. So the reads that shared its wait aren't moved, though later reads may start with them. Its writes and results hold our calls back as any other's do.
+- Leaving a site out can bring an overlap to light, since reads that were amid its batch no longer are.
 - Reads that could start with any of several are told to start with the first of those to end, preferring one that isn't amid a batch.
 - An overlap's saving is counted at the site of each call that waited. If several shared a wait, it's counted at the first, which names the others' sites.
