@@ -103,6 +103,7 @@ Wrap your backend's client, and make a `Call` for each call of one page, request
 - **Use `call.without_echoes()` if rows repeat what was passed,** such as a tenant's id. Otherwise each call seems to need the one before. Don't use it for a call that picks among its arguments, such as a filter, since later calls do need its answer.
 - **List every table that a call touches,** including those behind views and triggers. A call that lists none may touch any.
 - **Record as a `:write` whatever mustn't be moved or skipped,** such as a commit, a lock, a sequence's next value or a poll. Leave it unmarked, and list no tables for a commit, so that nothing is moved across it.
+- **To keep two writes in order, list a made-up table in both,** such as `"order:checkout"`, and name none of its rows. Otherwise a batch may reorder writes to different rows or tables, even unmarked ones. A write that lists no tables already keeps its place, so add none to it.
 - **Log a streamed call before the calls that use its rows,** and not when it finishes. If two calls have the same start, the log's order says which came first.
 - **Give a fake backend some delay.** Calls that take no time look as if they waited for each other.
 

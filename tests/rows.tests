@@ -1,5 +1,5 @@
 import roundtrips { Call, FinishedBeforeStart, UnlistedTable, analyze }
-import ./logs { during, get, groups, in_turn, naming, put }
+import ./logs { during, get, groups, in_turn, marked, naming, put }
 
 test "a call that names a row of a table that it doesn't list is refused" {
   stray = naming("posts/7", each(get("users"), Call { ..get("users"), tables: [] }))
@@ -110,4 +110,12 @@ test "a batch may reorder unmarked writes, unless they name a row in common" {
 
   ordered = [1, 2].map(id => naming("users/{id} users/order", put("users")))
   expect groups(:batch, in_turn([lookup, first] + ordered + [user(2)])) == []
+}
+
+test "two writes also keep their order if both list a made-up table" {
+  lookup = get("session", "", "user:1")
+  first = naming("users/1", get("users", "user:1"))
+  ordered = [1, 2].map(id => Call { ..put_user(id), tables: ["users", "order:checkout"] })
+  expect groups(:batch, in_turn([lookup, first] + ordered + [user(2)])) == []
+  expect groups(:batch, in_turn(ordered.map(write => marked(write)))) == []
 }
