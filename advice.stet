@@ -3,6 +3,7 @@
 import ./batches
 import ./call { Call, are_ends }
 import ./findings { Advice, Verdict }
+import ./left_out
 import ./needs
 import ./overlaps
 import ./rereads
@@ -15,7 +16,7 @@ import ./versions
 import ./waves
 import ./writes
 
-pub fn find_verdicts(calls: [Call], ends: [Size]) -> List<Verdict> {
+pub fn find_verdicts(calls: [Call], ends: [Size], left_out_sites: Set<Text>) -> List<Verdict> {
   proved require are_ends(calls, ends)
   claim result.size == calls.size
   claim every at, verdict in result {
@@ -47,6 +48,7 @@ pub fn find_verdicts(calls: [Call], ends: [Size]) -> List<Verdict> {
   // A call goes to the first of these that can save it, since an earlier fix saves more work.
   var verdicts = rereads.find_rereads(calls, versions.find_versions(calls, ends))
   writes.find_batchable_writes(calls, ends, edit verdicts)
+  left_out.leave_calls_alone(calls, left_out_sites, edit verdicts)
   batches.find_batches(calls, rounds, edit verdicts)
   overlaps.find_overlaps(ends, needs.find_ready_positions(calls, ends), rounds, edit verdicts)
   proof schedule.find_steps(calls, rounds, verdicts)

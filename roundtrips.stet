@@ -7,6 +7,7 @@ import ./advice
 import ./budget
 import ./call
 import ./findings
+import ./left_out
 import ./links
 import ./rules
 import ./schedule
@@ -38,8 +39,10 @@ pub type Report {
 }
 
 // Examines the calls that one page, request or job made. They may be in any order, but those that
-// started at the same time are taken to have been made in the order given.
-pub fn analyze(log: [Call]) -> Report fails FinishedBeforeStart | UnlistedTable {
+// started at the same time are taken to have been made in the order given. Calls at the
+// sites in `leave_out` get no fix.
+pub fn analyze(log: [Call], leave_out: [Text] = []) -> Report
+    fails FinishedBeforeStart | UnlistedTable {
   claim succeeds == every entry in log { rules.is_well_formed(entry) }
 
   // The first bad call is reported, and for its times if those are backward.
@@ -185,7 +188,8 @@ pub fn analyze(log: [Call]) -> Report fails FinishedBeforeStart | UnlistedTable 
 
   calls = call.in_start_order(log)
   ends = call.find_ends(calls)
-  verdicts = advice.find_verdicts(calls, ends)
+  left_out_sites = left_out.find_left_out_sites(calls, leave_out)
+  verdicts = advice.find_verdicts(calls, ends, left_out_sites)
   found = findings.gather_findings(calls, verdicts, ends)
   prove every finding in found {
     advice.is_sound(calls, verdicts, finding.calls[0], findings.Advice {

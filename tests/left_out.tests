@@ -1,0 +1,120 @@
+import roundtrips { Call, Finding, FinishedBeforeStart, UnlistedTable, analyze }
+import ./logs { during, get, in_turn, marked, naming, put }
+
+fn at(site: Str, call: Call) -> Call { Call { ..call, site } }
+
+fn session() -> Call { at("session:1", get("sessions")) }
+
+// Lists three users and gets each, and then the framework loads the session three times.
+fn page() -> List<Call> {
+  posts = at("page:1", Call { ..get("posts", "", "user:1 user:2 user:3"), shape: "list posts" })
+  users = [1, 2, 3].map(id => at("page:2", Call { ..get("users", "user:{id}"), shape: "get user" }))
+  in_turn([posts] + users + [session(), session(), session()])
+}
+
+fn audit_rows() -> List<Call> {
+  in_turn(List.filled_by(50, id => at("audit:1", marked(naming("audit/{id}", put("audit"))))))
+}
+
+// Makes the same read at each of these sites in turn.
+fn reads_of_one_user(sites: [Text]) -> List<Call> {
+  read = Call { ..naming("users/7", get("users")), shape: "get user" }
+  in_turn(sites.map(site => at(site, read)))
+}
+
+fn findings(log: [Call], leave_out: [Text]) -> List<Finding> { analyze(log, leave_out).findings }
+
+test "a call that's left out gets no fix" {
+  batch = Finding { fix: :batch, anchor: 1, calls: [1, 2, 3], saved: [2, 3] }
+  expect analyze(page()).waste() == 5
+  expect findings(page(), ["session:1"]) == [batch]
+  expect findings(page(), ["session:1", "page:1"]) == [batch]
+  expect findings(page(), ["session:1", "page:2"]) == []
+}
+
+test "marked writes that are left out aren't batched" {
+  expect analyze(audit_rows()).waste() == 49 and findings(audit_rows(), ["audit:1"]) == []
+}
+
+test "the calls and their links are unchanged" {
+  report = analyze(page(), leave_out: ["session:1", "page:1"])
+  expect report.calls == page() and report.links == analyze(page()).links
+}
+
+test "sites are compared exactly, and the list's order and repeats make no difference" {
+  expect analyze(page(), ["session", "Session:1", "other:9"]) == analyze(page())
+  expect analyze(page(), ["", "session:1 ", "session:10"]) == analyze(page())
+  expect analyze(page(), ["session:1", "session:1"]) == analyze(page(), ["session:1"])
+  expect analyze(page(), ["session:1", "other:9", "page:1"])
+    == analyze(page(), ["page:1", "session:1"])
+}
+
+test "our reads can reuse a result that's left out, but its reads aren't told to reuse ours" {
+  expect findings(reads_of_one_user(["session:1", "page:1", "page:1"]), ["session:1"])
+    == [Finding { fix: :reuse, anchor: 0, calls: [1, 2], saved: [1, 2] }]
+  expect findings(reads_of_one_user(["page:1", "session:1", "session:1"]), ["session:1"]) == []
+  expect findings(reads_of_one_user(["page:1", "session:1", "page:2"]), ["session:1"])
+    == [Finding { fix: :reuse, anchor: 0, calls: [2], saved: [2] }]
+}
+
+test "no read is told to start together with a call that's left out" {
+  log = in_turn([session(), at("page:1", get("posts")), at("page:2", get("ads"))])
+  expect findings(log, [])
+    == [Finding { fix: :overlap, anchor: 0, calls: [0, 1, 2], saved: [1, 2] }]
+  expect findings(log, ["session:1"])
+    == [Finding { fix: :overlap, anchor: 1, calls: [1, 2], saved: [2] }]
+  expect findings(log, ["session:1", "page:1"]) == []
+}
+
+test "a wait that's shared with a call that's left out isn't waste, even if that's a reread" {
+  first = during(0, 10, at("page:1", get("sessions")))
+  theirs = during(10, 20, each(session(), at("session:1", get("flags"))))
+  log = [first, theirs, during(10, 20, get("ads"))]
+  expect findings(log, []).any(finding => finding.fix is :overlap)
+  expect findings(log, ["session:1"]) == []
+}
+
+test "a read can start with one of ours that ran beside a call that's left out" {
+  log = [during(0, 10, session()), during(0, 10, get("posts")), during(10, 20, get("ads"))]
+  expect findings(log, ["session:1"])
+    == [Finding { fix: :overlap, anchor: 1, calls: [1, 2], saved: [2] }]
+}
+
+test "a write that's left out still comes between our calls" {
+  write = at("audit:1", each(put("users"), Call { ..put("commit"), tables: [] }))
+  later = each(get("users", "user:1"), get("users", "user:2"), at("sidebar", get("users")))
+  expect findings(in_turn([get("users", "user:1"), write, later]), ["audit:1"]) == []
+}
+
+test "our calls still need each other by way of one that's left out" {
+  lookup = at("session:1", get("sessions", "token:1", "user:2"))
+  later = each(get("users", "user:2"), get("carts", "user:2"))
+  expect findings(in_turn([get("users", "user:1", "token:1"), lookup, later]), ["session:1"]) == []
+}
+
+test "leaving a batch out frees the reads that were amid it" {
+  log = in_turn([
+    get("flags", "flag:1", "user:7"),
+    get("user", "user:7"),
+    get("ads"),
+    get("flags", "flag:2"),
+  ])
+
+  expect findings(log, []).map(finding => finding.fix) == [:batch]
+  expect findings(log, ["flags"])
+    == [Finding { fix: :overlap, anchor: 1, calls: [1, 2], saved: [2] }]
+}
+
+test "a log is refused for a call that's left out" {
+  first = during(0, 5, get("posts"))
+  expect analyze([first, during(10, 5, session())], ["session:1"]) fails FinishedBeforeStart {
+    position: 1,
+    site: "session:1",
+  }
+
+  expect analyze([first, naming("users/7", session())], ["session:1"]) fails UnlistedTable {
+    position: 1,
+    site: "session:1",
+    table: "users",
+  }
+}
