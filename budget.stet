@@ -2,7 +2,8 @@
 
 import ./sites { Site }
 
-// A count may equal its limit. A limit that's none isn't checked.
+// A count may equal its limit. A limit that's none isn't checked. Calls that are left out count
+// toward none of them.
 pub data Budget {
   max_calls: Size,
   // This catches a per-item fetch even if the log is too vague to suggest a fix for it.

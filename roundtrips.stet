@@ -32,6 +32,8 @@ pub type OverBudget = budget.OverBudget
 pub type Report {
   // The log, in the order that the calls started.
   pub readonly calls: List<Call>,
+  // The sites whose calls are left out. One that made no call isn't here.
+  pub readonly left_out_sites: Set<Text>,
   // For each call, the earlier results that supplied its arguments.
   pub readonly links: List<List<Link>>,
   // The fixes, in the order of their first calls.
@@ -39,8 +41,8 @@ pub type Report {
 }
 
 // Examines the calls that one page, request or job made. They may be in any order, but those that
-// started at the same time are taken to have been made in the order given. Calls at the
-// sites in `leave_out` get no fix.
+// started at the same time are taken to have been made in the order given. Calls at the sites in
+// `leave_out` get no fix, and count toward no limit.
 pub fn analyze(log: [Call], leave_out: [Text] = []) -> Report
     fails FinishedBeforeStart | UnlistedTable {
   claim succeeds == every entry in log { rules.is_well_formed(entry) }
@@ -210,7 +212,21 @@ pub fn analyze(log: [Call], leave_out: [Text] = []) -> Report
 
   proof schedule.steps_suit_findings(calls, verdicts, found)
 
-  Report { links: links.find_links(calls), findings: found, calls }
+  Report { links: links.find_links(calls), findings: found, left_out_sites, calls }
+}
+
+// The number of calls, apart from those that are left out.
+pub fn Report.call_count(self) -> Size {
+  claim result == rules.count_ours(@calls, @left_out_sites)
+
+  @calls.size - @left_out_count()
+}
+
+// The number of calls that are left out.
+pub fn Report.left_out_count(self) -> Size {
+  claim result == @calls.size - rules.count_ours(@calls, @left_out_sites)
+
+  @calls.count(entry => @left_out_sites.has(entry.site))
 }
 
 // The round trips that all of the fixes would save together.
@@ -220,20 +236,21 @@ pub fn Report.waste(self) -> Size {
   @findings.sum(finding => finding.saved.size)
 }
 
-// Every site that made a call, and what could be saved there, with the most wasteful first.
+// Every site that made a call and isn't left out, and what could be saved there, with the most
+// wasteful first.
 pub fn Report.sites(self) -> List<Site> {
-  claim rules.counts_every_site(@calls, result)
+  claim rules.counts_every_site(@calls, @left_out_sites, result)
   claim every site in result { rules.has_own_waste(@calls, @findings, site) }
   claim rules.is_most_wasteful_first(result)
 
-  sites.tally_sites(@calls, @links, @findings)
+  sites.tally_sites(@calls, @left_out_sites, @links, @findings)
 }
 
 // Fails with every limit that the log is over, if there are any.
 pub fn Report.check(self, limits: Budget) fails OverBudget {
-  claim succeeds == rules.is_within(limits, @calls, @findings)
+  claim succeeds == rules.is_within(limits, @calls, @left_out_sites, @findings)
 
-  breaches = limits.breaches(@calls.size, @waste(), @sites())
+  breaches = limits.breaches(@call_count(), @waste(), @sites())
   if not breaches.is_empty() { fail OverBudget { breaches, report: "{self}" } }
 }
 
@@ -241,7 +258,12 @@ pub fn Report.check(self, limits: Budget) fails OverBudget {
 Report is Shown {
   fn text(self) -> Text {
     waste = @waste().with_noun("round trip", "round trips")
-    var text = "{@calls.size.with_noun("call", "calls")}, {waste} to save"
+    var text = "{@call_count().with_noun("call", "calls")}, {waste} to save"
+    left_out_count = @left_out_count()
+    if left_out_count > 0 {
+      text.add(" ({left_out_count.with_noun("call", "calls")} left out)")
+    }
+
     for site in @sites() {
       if site.waste() > 0 { text.add("\n{site}") }
     }

@@ -339,13 +339,20 @@ pub spec fn meets_needs(calls: [Call], schedule: Schedule) -> Bool {
 
 pub spec fn calls_at(calls: [Call], site: Text) -> Int { calls.count(call => call.site == site) }
 
-// Whether the sites are those that made calls, each listed once and with its own count.
-pub spec fn counts_every_site(calls: [Call], sites: [Site]) -> Bool {
+pub spec fn count_ours(calls: [Call], left_out: Set<Text>) -> Int {
+  calls.count(call => not left_out.has(call.site))
+}
+
+// Whether the sites are those that made calls and aren't left out, each listed once and with its
+// own count.
+pub spec fn counts_every_site(calls: [Call], left_out: Set<Text>, sites: [Site]) -> Bool {
   (every call in calls {
-    any site in sites { site.name == call.site }
+    left_out.has(call.site) or any site in sites { site.name == call.site }
   })
     and (every site in sites {
-      site.call_count == calls_at(calls, site.name) and site.call_count > 0
+      site.call_count == calls_at(calls, site.name)
+        and site.call_count > 0
+        and not left_out.has(site.name)
     })
     and every i in 0..sites.size {
       every j in 0..i { sites[i].name != sites[j].name }
@@ -375,10 +382,17 @@ pub spec fn is_most_wasteful_first(sites: [Site]) -> Bool {
   }
 }
 
-pub spec fn is_within(budget: Budget, calls: [Call], findings: [Finding]) -> Bool {
-  calls.size <= budget.max_calls
+pub spec fn is_within(
+  budget: Budget,
+  calls: [Call],
+  left_out: Set<Text>,
+  findings: [Finding],
+) -> Bool {
+  count_ours(calls, left_out) <= budget.max_calls
     and (if budget.max_waste is some(limit) { waste_of(findings) <= limit })
     and (if budget.max_calls_per_site is some(limit) {
-      every call in calls { calls_at(calls, call.site) <= limit }
+      every call in calls {
+        left_out.has(call.site) or calls_at(calls, call.site) <= limit
+      }
     })
 }

@@ -28,45 +28,52 @@ pub fn Site.waste(self) -> Size {
   @savings.sum(saving => saving.round_trips)
 }
 
-// Returns every site that made a call, with the most wasteful first.
-pub fn tally_sites(calls: [Call], links: [List<Link>], findings: [Finding]) -> List<Site> {
-  claim counts_every_site(calls, result)
+// Returns every site that made a call and isn't left out, with the most wasteful first.
+pub fn tally_sites(
+  calls: [Call],
+  left_out: Set<Text>,
+  links: [List<Link>],
+  findings: [Finding],
+) -> List<Site> {
+  claim counts_every_site(calls, left_out, result)
   claim every site in result { has_own_waste(calls, findings, site) }
   claim is_most_wasteful_first(result)
 
-  var sites = count_calls(calls)
+  var sites = count_calls(calls, left_out)
   savings = add_up_savings(calls, links, findings)
   for (name, _, _, _), saving in savings {
-    invariant are_counted(calls, sites)
+    invariant are_counted(calls, left_out, sites)
     invariant every key, site in sites {
       listed_waste(site) + saved_at(_rest.entry_list(), key) == saved_at(savings.entry_list(), key)
     }
 
-    edit site = sites.get(name) else panic("each saved call is in the log")
+    edit site = sites.get(name) else panic("each saved call is in the log, and isn't left out")
     site.savings.push(saving)
   }
 
   var ranked = sites.values()
-  prove counts_every_site(calls, ranked)
+  prove counts_every_site(calls, left_out, ranked)
   spec unsorted = ranked
   for edit site in ranked { site.savings.sort_by(saving => -saving.round_trips) }
   prove ranked.size == unsorted.size and every i in 0..ranked.size {
     ranked[i].name == unsorted[i].name and ranked[i].call_count == unsorted[i].call_count
   }
 
-  prove counts_every_site(calls, ranked)
+  prove counts_every_site(calls, left_out, ranked)
   ranked.sort_by(site => -site.waste())
   ranked
 }
 
 // Returns the sites in the order of their first calls, with no savings yet.
-fn count_calls(calls: [Call]) -> Map<Text, Site> {
-  claim are_counted(calls, result)
+fn count_calls(calls: [Call], left_out: Set<Text>) -> Map<Text, Site> {
+  claim are_counted(calls, left_out, result)
   claim every _, site in result { site.savings.size == 0 }
 
   var sites = Map<Text, Site>()
   for position, call in calls {
-    invariant are_counted(calls[..position], sites)
+    invariant are_counted(calls[..position], left_out, sites)
+
+    if left_out.has(call.site) { continue }
 
     edit site =
       sites.get_or_insert_by(call.site, () => Site { name: call.site, call_count: 0, savings: [] })
@@ -76,10 +83,14 @@ fn count_calls(calls: [Call]) -> Map<Text, Site> {
   sites
 }
 
-spec fn are_counted(calls: [Call], sites: Map<Text, Site>) -> Bool {
-  (every call in calls { sites.has(call.site) }) and every name, site in sites {
-    site.name == name and site.call_count == calls_at(calls, name) and site.call_count > 0
-  }
+spec fn are_counted(calls: [Call], left_out: Set<Text>, sites: Map<Text, Site>) -> Bool {
+  (every call in calls { left_out.has(call.site) or sites.has(call.site) })
+    and every name, site in sites {
+      site.name == name
+        and site.call_count == calls_at(calls, name)
+        and site.call_count > 0
+        and not left_out.has(name)
+    }
 }
 
 // Returns the saving for each site, shape, fix and access.

@@ -1,4 +1,6 @@
-import roundtrips { Call, Finding, FinishedBeforeStart, UnlistedTable, analyze }
+import roundtrips {
+  Breach, Budget, Call, Finding, FinishedBeforeStart, OverBudget, UnlistedTable, analyze,
+}
 import ./logs { during, get, in_turn, marked, naming, put }
 
 fn at(site: Str, call: Call) -> Call { Call { ..call, site } }
@@ -117,4 +119,67 @@ test "a log is refused for a call that's left out" {
     site: "session:1",
     table: "users",
   }
+}
+
+test "the report counts the calls that are left out apart, and doesn't list their site" {
+  expect "{analyze(page())}".lines()[0] == "7 calls, 5 round trips to save"
+
+  report = analyze(page(), ["session:1"])
+  expect report.call_count() == 4 and report.left_out_count() == 3
+  expect report.sites().map(site => site.name) == ["page:2", "page:1"]
+  expect "{report}" == """
+    4 calls, 2 round trips to save (3 calls left out)
+    page:2: 3 calls
+      batch saves 2: `get user` is called for each item from page:1
+    """
+}
+
+test "a batch's items may come from a site that's left out" {
+  report = analyze(page(), ["session:1", "other:9", "page:1"])
+  expect report.left_out_sites.keys() == ["page:1", "session:1"]
+  expect "{report}" == """
+    3 calls, 2 round trips to save (4 calls left out)
+    page:2: 3 calls
+      batch saves 2: `get user` is called for each item from page:1
+    """
+}
+
+test "a reuse may name a site that's left out" {
+  expect "{analyze(reads_of_one_user(["session:1", "page:1", "page:1"]), ["session:1"])}" == """
+    2 calls, 2 round trips to save (1 call left out)
+    page:1: 2 calls
+      reuse saves 2: `get user` repeats a read made at session:1
+    """
+
+  expect "{analyze(reads_of_one_user(["page:1", "session:1", "session:1"]), ["session:1"])}"
+    == "1 call, 0 round trips to save (2 calls left out)"
+}
+
+test "an overlap only names our sites" {
+  log = in_turn([session(), at("page:1", get("posts")), at("page:2", get("ads"))])
+  expect "{analyze(log, ["session:1"])}" == """
+    2 calls, 1 round trip to save (1 call left out)
+    page:2: 1 call
+      overlap saves 1: `get ads` could start together with page:1
+    """
+}
+
+fn breaches(budget: Budget) -> List<Breach> {
+  analyze(page(), ["session:1"]).check(budget) catch OverBudget(e) { return e.breaches }
+  []
+}
+
+test "calls that are left out count toward no limit" {
+  expect breaches(Budget { max_calls: 4, max_calls_per_site: 3, max_waste: 2 }) == []
+  expect breaches(Budget { max_calls: 3 }).map(breach => "{breach}")
+    == ["over budget: 4 calls, and the limit is 3"]
+  expect breaches(Budget { max_calls: 4, max_calls_per_site: 2 })
+    == [Breach { measure: :calls_at("page:2"), count: 3, limit: 2 }]
+}
+
+test "a log whose calls are all left out passes a budget of nothing" {
+  report = analyze(audit_rows(), ["audit:1"])
+  expect "{report}" == "0 calls, 0 round trips to save (50 calls left out)"
+  expect report.sites() == [] and report.findings == []
+  report.check(Budget { max_calls: 0, max_calls_per_site: 0, max_waste: 0 })
 }
