@@ -1,5 +1,6 @@
 import roundtrips { Breach, Budget, OverBudget, Report, analyze }
 import ./logs { get, in_turn, put }
+import ./plain { our_calls }
 import ./random_logs { on_random_reports }
 
 // It has 4 calls, of which 2 are at one site and 1 is waste.
@@ -54,7 +55,7 @@ test "the failure names every breach, and what to fix" {
 
 test "a log is held to the count at each of its sites" (seed: u64) {
   on_random_reports(seed, report => {
-    calls = report.calls
+    calls = our_calls(report)
     limit = calls.size / 3
     var found = List<Breach>()
     report.check(Budget { max_calls: calls.size, max_calls_per_site: limit }) catch OverBudget(e) {

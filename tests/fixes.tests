@@ -5,7 +5,7 @@ import random
 import roundtrips { Call, Report, Row, analyze }
 import ./logs { during, get, in_turn, put }
 import ./plain { needs_directly, positions, with_fix, writes_data_of }
-import ./random_logs { on_random_reports }
+import ./random_logs { analyze_like, on_random_reports }
 
 // One thing that the fixed program does. It sends its calls together, unless it reuses a result.
 data Step { calls: List<Size>, reused: Size? = none }
@@ -122,7 +122,7 @@ test "with every fix made, each row gets the same writes in order, and its reads
 test "calls that were made in turn take exactly the reported waste fewer round trips" (seed: u64) {
   var rng = random.new(seed)
   on_random_reports(seed, original => {
-    report = analyze(in_turn(original.calls)) catch e { panic("{e}") }
+    report = analyze_like(original, in_turn(original.calls))
     expect round_trips(run_fixed(report, edit rng)) == report.calls.size - report.waste()
   })
 }
@@ -143,7 +143,7 @@ test "a caller that makes its calls in waves waits less by exactly what the over
 ) {
   var rng = random.new(seed)
   on_random_reports(seed, original => {
-    report = analyze(in_waves(original.calls, edit rng)) catch e { panic("{e}") }
+    report = analyze_like(original, in_waves(original.calls, edit rng))
     reused = with_fix(report, :reuse).flat_map(finding => finding.calls)
     made = positions(report.calls.size).filter(at => not reused.has(at))
     var starts = report.calls.map(call => call.start)

@@ -1,7 +1,8 @@
 import roundtrips {
-  Breach, Budget, Call, Finding, FinishedBeforeStart, OverBudget, UnlistedTable, analyze,
+  Breach, Budget, Call, Finding, FinishedBeforeStart, OverBudget, Report, UnlistedTable, analyze,
 }
 import ./logs { during, get, in_turn, marked, naming, put }
+import ./random_logs { on_random_logs }
 
 fn at(site: Str, call: Call) -> Call { Call { ..call, site } }
 
@@ -182,4 +183,44 @@ test "a log whose calls are all left out passes a budget of nothing" {
   expect "{report}" == "0 calls, 0 round trips to save (50 calls left out)"
   expect report.sites() == [] and report.findings == []
   report.check(Budget { max_calls: 0, max_calls_per_site: 0, max_waste: 0 })
+}
+
+fn examine(log: [Call], leave_out: [Text]) -> Report {
+  analyze(log, leave_out) catch e { panic("{e}") }
+}
+
+test "just the calls at the listed sites are left out, and none of them is in a fix" (seed: u64) {
+  on_random_logs(seed, (log, leave_out) => {
+    report = examine(log, leave_out)
+    theirs = report.calls.map(call => call.site).filter(site => leave_out.has(site))
+    expect report.left_out_sites.keys() == Set.of(theirs).keys()
+    expect report.left_out_count() == theirs.size and report.call_count() == log.size - theirs.size
+    for finding in report.findings {
+      expect finding.calls.all(position => not leave_out.has(report.calls[position].site))
+    }
+
+    whole = examine(log, [])
+    expect report.calls == whole.calls and report.links == whole.links
+    expect (report == whole) == theirs.is_empty()
+    expect examine(log, ["other:9"] + leave_out.reversed() + leave_out) == report
+  })
+}
+
+// This asks what a user would, and knows nothing of how calls are left out.
+test "an upgrade that adds reads of its own between our calls changes nothing for us" (seed: u64) {
+  on_random_logs(seed, (log, leave_out) => {
+    before = examine(in_turn(log), leave_out)
+    upgraded =
+      log.flat_map(call => if call.arguments.size == 1 { [call] } else { [session(), call] })
+    after = examine(in_turn(upgraded), leave_out + ["session:1"])
+    expect after.sites() == before.sites()
+
+    budget = Budget {
+      max_calls: before.call_count(),
+      max_calls_per_site: before.sites().map(site => site.call_count).max() else 0,
+      max_waste: before.waste(),
+    }
+
+    after.check(budget) catch e { panic("{e}") }
+  })
 }

@@ -1,12 +1,12 @@
 // Checks reports on random logs against the plain versions of the rules.
 
-import roundtrips { Access, Call, Fix, Link, Report, analyze }
+import roundtrips { Access, Call, Fix, Link, Report }
 import ./logs { in_turn }
 import ./plain {
   all_needs, batchable_writes, last_asked, longest_chains, most_in_turn, new_reads, positions,
-  was_ready, saw_same_data, with_fix, is_before, started_with,
+  was_ready, saw_same_data, with_fix, is_before, started_with, is_ours, our_calls,
 }
-import ./random_logs { on_random_reports }
+import ./random_logs { analyze_like, on_random_reports }
 
 test "the random logs have every kind of finding" {
   var counts = Map<(Fix, Access), Int>()
@@ -21,6 +21,22 @@ test "the random logs have every kind of finding" {
 
   expect Fix.all.all(fix => (counts.get((fix, :read)) else 0) >= 10)
   expect (counts.get((:batch, :write)) else 0) >= 10
+}
+
+test "the random logs have every kind of finding beside calls that are left out" {
+  var counts = Map<(Fix, Access, Bool), Int>()
+  for seed in 0..30 {
+    on_random_reports(u64(seed), report => {
+      if report.left_out_count() == 0 { return }
+      for finding in report.findings {
+        counts.increment((finding.fix, finding.access, is_ours(report, finding.anchor)))
+      }
+    })
+  }
+
+  expect Fix.all.all(fix => (counts.get((fix, :read, true)) else 0) >= 10)
+  expect (counts.get((:batch, :write, true)) else 0) >= 10
+  expect (counts.get((:reuse, :read, false)) else 0) >= 10
 }
 
 test "each argument is linked to the first earlier call that returned it" (seed: u64) {
@@ -39,14 +55,18 @@ test "each argument is linked to the first earlier call that returned it" (seed:
   )
 }
 
-test "a read is redundant exactly when it repeats one with no write between" (seed: u64) {
+test "a read is redundant exactly when it's ours and repeats one with no write between" (
+  seed: u64,
+) {
   on_random_reports(
     seed,
     report => for at, call in report.calls {
       calls = report.calls
       finding = with_fix(report, :reuse).find_where(f => f.saved.has(at))
       expect (finding is not none)
-        == (last_asked(calls, at) is some(i) and calls[i].returned_keys == call.returned_keys)
+        == (is_ours(report, at)
+          and last_asked(calls, at) is some(i)
+          and calls[i].returned_keys == call.returned_keys)
     },
   )
 }
@@ -78,7 +98,7 @@ test "new reads or marked writes of one kind share a batch exactly when they're 
     calls = report.calls
     chains = longest_chains(calls)
     batches = with_fix(report, :batch)
-    fresh = new_reads(calls) + batchable_writes(calls)
+    fresh = (new_reads(calls) + batchable_writes(calls)).filter(at => is_ours(report, at))
     for a in 0..calls.size {
       for b in 0..a {
         is_one_kind = calls[a].site == calls[b].site
@@ -118,7 +138,7 @@ test "each read of an overlap had all that it needed when the first one started"
 
 fn unbatched_reads(report: Report) -> List<Int> {
   batched = with_fix(report, :batch).flat_map(batch => batch.calls)
-  new_reads(report.calls).filter(at => not batched.has(at))
+  new_reads(report.calls).filter(at => is_ours(report, at) and not batched.has(at))
 }
 
 fn is_amid_batch(report: Report, at: Int) -> Bool {
@@ -186,7 +206,7 @@ fn expect_no_needless_wait(report: Report) {
 test "no reads are left waiting for one that they could all start with" (seed: u64) {
   on_random_reports(seed, report => {
     expect_no_needless_wait(report)
-    expect_no_needless_wait(analyze(in_turn(report.calls)) catch e { panic("{e}") })
+    expect_no_needless_wait(analyze_like(report, in_turn(report.calls)))
   })
 }
 
@@ -227,7 +247,7 @@ test "with every fix made at once, no call waits for itself" (seed: u64) {
 test "each call and each saved round trip is counted at its own site" (seed: u64) {
   on_random_reports(seed, report => {
     sites = report.sites()
-    expect sites.sum(site => site.call_count) == report.calls.size
+    expect sites.sum(site => site.call_count) == our_calls(report).size
     for site in sites {
       expect site.call_count == report.calls.count(call => call.site == site.name)
       for fix in Fix.all {

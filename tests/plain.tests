@@ -125,6 +125,14 @@ pub fn most_in_turn(calls: [Call], members: [Size]) -> Int {
   lengths.max() else 0
 }
 
+pub fn is_ours(report: Report, at: Int) -> Bool {
+  not report.left_out_sites.has(report.calls[at].site)
+}
+
+pub fn our_calls(report: Report) -> List<Call> {
+  report.calls.filter(call => not report.left_out_sites.has(call.site))
+}
+
 pub fn with_fix(report: Report, fix: Fix) -> List<Finding> {
   report.findings.filter(f => f.fix == fix)
 }

@@ -123,14 +123,32 @@ fn row_log(edit rng: random.Rng, most_calls: Int) -> List<Call> {
   log
 }
 
-pub fn on_random_reports(seed: u64, check: fn(Report)) {
-  var rng = random.new(seed)
+// Gives each log with no sites to leave out, and again with some of its calls made by a library.
+// That's left out along with a few other sites, which may repeat or have made no call.
+pub fn on_random_logs(seed: u64, check: fn([Call], [Text])) {
+  var rng = random.new(seed), logs = List<List<Call>>()
   for round in 0..22 {
-    log = if round < 20 { short_log(edit rng) } else { long_log(edit rng) }
-    check(analyze(log) catch e { panic("{e}") })
+    logs.push(if round < 20 { short_log(edit rng) } else { long_log(edit rng) })
   }
 
   for round in 0..11 {
-    check(analyze(row_log(edit rng, if round < 10 { 16 } else { 60 })) catch e { panic("{e}") })
+    logs.push(row_log(edit rng, if round < 10 { 16 } else { 60 }))
   }
+
+  for log in logs {
+    check(log, [])
+    sites = Set.of(log.map(call => call.site)).keys() + ["site"]
+    shared_log =
+      log.map(call => if rng.below(5) == 0 { Call { ..call, site: "library" } } else { call })
+    check(shared_log, some_of(edit rng, sites, sites.size - 1) + ["library"])
+  }
+}
+
+pub fn on_random_reports(seed: u64, check: fn(Report)) {
+  on_random_logs(seed, (log, leave_out) => check(analyze(log, leave_out) catch e { panic("{e}") }))
+}
+
+// Examines another log, and leaves out the sites that this report did.
+pub fn analyze_like(report: Report, log: [Call]) -> Report {
+  analyze(log, report.left_out_sites.keys()) catch e { panic("{e}") }
 }

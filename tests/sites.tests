@@ -1,5 +1,6 @@
 import roundtrips { Call, Finding, Report, Saving, Site, analyze }
 import ./logs { during, get, in_turn }
+import ./plain { our_calls }
 import ./random_logs { on_random_reports }
 
 fn page() -> List<Call> {
@@ -167,7 +168,7 @@ test "every site that a fix involves is named by one of the savings that it's co
 test "sites are in order of waste, and then of their first calls" (seed: u64) {
   on_random_reports(seed, report => {
     saved_at = report.findings.flat_map(finding => finding.saved).map(at => report.calls[at].site)
-    names = Set.of(report.calls.map(call => call.site)).keys()
+    names = Set.of(our_calls(report).map(call => call.site)).keys()
     expected = names.map(name => (name, saved_at.count(site => site == name)))
     expect report.sites().map(site => (site.name, Int(site.waste())))
       == expected.sorted_by(((_, waste)) => -waste)
