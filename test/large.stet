@@ -29,9 +29,9 @@ fn write_row(position: Int, id: Int) -> Call {
   Call { ..read_row(position, id), site: "write", access: :write, is_batchable: true }
 }
 
-fn measure(title: Str, log: [Call], expected: Int) {
+fn measure(title: Str, log: [Call], expected: Int, leave_out: [Text] = []) {
   start = Clock.monotonic()
-  report = analyze(log)
+  report = analyze(log, leave_out)
   report.check(Budget { max_calls: 1, max_calls_per_site: 1, max_waste: 0 }) catch OverBudget(_) {}
   Console.print("{title}: {log.size} calls in {Clock.monotonic() - start}")
   if report.waste() != expected { fail WrongWaste { found: report.waste(), expected } }
@@ -70,6 +70,18 @@ fn measure_rows(size: Int) {
   measure("reads of every row by key", List.filled_by(3, i => Call { ..read_row(i, 0), rows }), 2)
 }
 
+// A thousand sites are left out, and every other call is theirs. Ours are all from one site.
+fn measure_left_out(size: Int) {
+  theirs = List.filled_by(1000, i => "library {i}")
+  pairs = size / 2
+  log = List.filled_by(2 * pairs, i => {
+    call(i, if i % 2 == 0 { "row" } else { "library {i / 2 % 1000}" }, ["{i}"], [])
+  })
+
+  measure("a thousand sites left out", log, pairs - 1, theirs)
+  measure("every call left out", log, 0, theirs + ["row"])
+}
+
 fn main() {
   size = match Env.args().first() {
     some(argument) => argument.to_int() else fail BadSize {}
@@ -92,4 +104,5 @@ fn main() {
 
   measure("a write after each read", mixed, 0)
   measure_rows(size)
+  measure_left_out(size)
 }
