@@ -23,6 +23,10 @@ pub fn find_verdicts(calls: [Call], ends: [Size], left_out_sites: Set<Text>) -> 
     if verdict is :advise(advice) { is_sound(calls, result, at, advice) }
   }
 
+  claim every at, verdict in result {
+    if left_out_sites.has(calls[at].site) { verdict is :leave_alone }
+  }
+
   claim every a in 0..result.size {
     every b in 0..a {
       if result[a] is :advise(advice) and advice.fix is not :reuse and result[b] == result[a] {

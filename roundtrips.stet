@@ -64,6 +64,18 @@ pub fn analyze(log: [Call], leave_out: [Text] = []) -> Report
 
   claim if succeeds { rules.keeps_tied_calls(result.calls, log) }
 
+  // The sites that are left out are just those that were listed and made a call.
+  claim if succeeds { rules.are_left_out(log, leave_out, result.left_out_sites) }
+
+  // A call at a listed site is never waste. Nor is it in any fix, so nothing is started with it.
+  claim if succeeds {
+    every finding in result.findings {
+      every position in finding.calls {
+        position < result.calls.size and not leave_out.has(result.calls[position].site)
+      }
+    }
+  }
+
   // Each argument that an earlier call returned is linked to the first such call, and no other is.
   claim if succeeds { rules.are_all_linked(result.calls, result.links) }
 

@@ -339,6 +339,12 @@ pub spec fn meets_needs(calls: [Call], schedule: Schedule) -> Bool {
 
 pub spec fn calls_at(calls: [Call], site: Text) -> Int { calls.count(call => call.site == site) }
 
+pub spec fn are_left_out(calls: [Call], listed: [Text], sites: Set<Text>) -> Bool {
+  every site: Text {
+    sites.has(site) == (listed.has(site) and any call in calls { call.site == site })
+  }
+}
+
 pub spec fn count_ours(calls: [Call], left_out: Set<Text>) -> Int {
   calls.count(call => not left_out.has(call.site))
 }
