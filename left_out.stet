@@ -8,10 +8,13 @@ import ./rules { are_left_out }
 // about the list can make a difference to a report.
 pub fn find_left_out_sites(calls: [Call], listed: [Text]) -> Set<Text> {
   claim are_left_out(calls, listed, result)
+  claim result.keys() == sites_met(calls, listed)
 
   names = Set.of(listed)
   var sites = Set<Text>()
-  for call in calls {
+  for position, call in calls {
+    invariant sites.keys() == sites_met(calls[..position], listed)
+
     if names.has(call.site) { sites.add(call.site) }
   }
 
@@ -28,5 +31,21 @@ pub fn leave_calls_alone(calls: [Call], left_out_sites: Set<Text>, edit verdicts
 
   for position, call in calls {
     if left_out_sites.has(call.site) { verdicts[position] = :leave_alone }
+  }
+}
+
+// The listed sites, in the order that a walk through the log first meets them.
+pub spec fn sites_met(calls: [Call], listed: [Text]) -> [Text] {
+  last = calls.last() else return []
+  before = sites_met(calls[..calls.size - 1], listed)
+  if listed.has(last.site) and not before.has(last.site) { before + [last.site] } else { before }
+}
+
+pub proof fn like_lists_meet_same_sites(calls: [Call], one: [Text], other: [Text]) {
+  require every call in calls { one.has(call.site) == other.has(call.site) }
+  claim sites_met(calls, one) == sites_met(calls, other)
+
+  if calls.size > 0 {
+    like_lists_meet_same_sites(calls[..calls.size - 1], one, other)
   }
 }
