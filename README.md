@@ -96,6 +96,48 @@ A call that names no rows of a table that it lists may touch the whole table. Tw
 - **Spell each row one way.** Tables and keys are compared exactly, so `"7"` and `"07"` are different rows, and so are a user's id and their e-mail address.
 - **Only mark a write if it may succeed or fail together with others.** The mark means nothing on a read. Marked writes that name no rows touch the same data, so they aren't batched.
 
+## Leaving out sites that aren't yours
+A framework or a library may make calls that you can't fix. List their sites in `leave_out`, and they get no advice and use none of your budget.
+
+```stet
+import local/roundtrips { Budget, Call, analyze }
+
+fn get(site: Str, table_name: Str, position: Int) -> Call {
+  start = position * 5ms
+  Call {
+    site,
+    shape: "get {table_name}",
+    access: :read,
+    tables: [table_name],
+    start,
+    finish: start + 5ms,
+  }
+}
+
+fn main() {
+  log = [
+    get("session:1", "sessions", 0),
+    get("session:1", "sessions", 1),
+    get("page:1", "posts", 2),
+    get("page:2", "banners", 3),
+  ]
+
+  report = analyze(log, leave_out: ["session:1", "audit:1"])
+  report.check(Budget { max_calls: 2 })
+  Console.print("{report}")
+}
+```
+```text
+2 calls, 1 round trip to save (2 calls left out)
+page:2: 1 call
+  overlap saves 1: `get banners` could start together with page:1
+```
+
+Sites are compared exactly. The list's order, its repeats and any site that made no call make no difference.
+- **Keep recording those calls.** Their writes and results decide which of your calls can move, so dropping them from the log can make the advice wrong. They stay in `calls` and `links`, and a bad one still has the log refused.
+- **They get no fix,** and no read is told to start together with one. If your read was started with one, their wait isn't waste, since it would be made anyway.
+- **Your advice may still name them,** as a result to reuse or as where a batch's items came from.
+
 ## Recording calls
 Wrap your backend's client, and make a `Call` for each call of one page, request or job. The advice is only as good as the log:
 - **Name a key's kind,** as in `"user:7"`, and spell it the same way in arguments and results. With bare numbers, user 7 looks like post 7, and savings are missed. Keys and table names are compared exactly.
@@ -114,23 +156,25 @@ Wrap your backend's client, and make a `Call` for each call of one page, request
 | `:batch` | Independent reads, or independent marked writes, from one site, with the same shape and tables, and equally long chains of calls behind them. They may name different rows | All but one |
 | `:overlap` | Other independent reads that were made one after another | One for each wait, though the backend gets as many calls. Calls that were started together share a wait, so they all have to be able to move |
 
-`analyze(log)` returns a `Report`, which prints as above. It fails with `FinishedBeforeStart` if a call's times are backward, and with `UnlistedTable` if a call names a row of a table that it doesn't list.
+`analyze(log)` or `analyze(log, leave_out: sites)` returns a `Report`, which prints as above. It fails with `FinishedBeforeStart` if a call's times are backward, and with `UnlistedTable` if a call names a row of a table that it doesn't list.
 
 | In a report | What it is |
 |-|-|
-| `calls` | The log in order of start time. The rest refer to calls by their positions here |
+| `calls` | The whole log in order of start time. The rest refer to calls by their positions here |
 | `links` | For each call, the earlier results that supplied its arguments |
 | `findings` | Each fix, with its `calls` and those that are `saved`. Its `access` is `:write` for a batch of writes |
-| `sites()` | Each site's calls and savings, with the most wasteful first. A saving has an `access` too |
+| `left_out_sites` | The sites in `leave_out` that made a call |
+| `call_count()`, `left_out_count()` | The number of calls that count toward a budget, and the number that are left out |
+| `sites()` | The calls and savings of each site that isn't left out, with the most wasteful first. A saving has an `access` too |
 | `waste()` | The round trips that all of the fixes would save |
 | `check(budget)` | Fails with `OverBudget`, whose text names each breach and what to fix |
 
 A `Budget` has `max_calls`, and may have `max_calls_per_site` and `max_waste`. Set a limit on calls that's close to what you expect, since that catches a per-item fetch even where the log is too vague to suggest a fix.
 
-A million calls take one to four seconds, even if each names a row, and up to seven if each has its own site.
+A million calls take one to four seconds, even if each names a row or a thousand sites are left out, and up to seven if each has its own site.
 
 ## What's proved
-These hold for every report. The claims are in [roundtrips.stet](roundtrips.stet), and their terms are in [rules.stet](rules.stet). A call *needs* an earlier one that returned one of its arguments, or that touched the same data if either is a write.
+These hold for every report. The claims are in [roundtrips.stet](roundtrips.stet) and [proved.stet](proved.stet), and their terms are in [rules.stet](rules.stet). A call *needs* an earlier one that returned one of its arguments, or that touched the same data if either is a write.
 
 **The advice is safe.**
 - A read is only called redundant if it's identical to an earlier one, and no write that may have touched any of its rows came between them or overlapped either. That earlier read is never called redundant itself, so it's still made.
@@ -144,8 +188,13 @@ These hold for every report. The claims are in [roundtrips.stet](roundtrips.stet
 - A reuse saves each of its calls, and a batch all but its first. An overlap saves only calls that waited for another in it, and exactly one fewer than the most of its calls that ran one after another.
 - If an overlap moves a call, it also moves every call that was started after the same calls were over, apart from reused reads. So none is left to make that wait anyway.
 - No call is in two findings, or is counted twice in one. `waste()` is the total of the findings' savings.
-- `sites()` lists each site that made a call once, with its own number of calls and its own total of waste, and the most wasteful first.
-- `check` passes exactly when the number of calls, the waste that was found and the number of calls at each site are within their limits.
+- `sites()` lists each site that made a call and isn't left out once, with its own number of calls and its own total of waste, and the most wasteful first.
+- `check` passes exactly when the number of calls, the waste that was found and the number of calls at each site are within their limits. The calls that are left out are in neither number of calls.
+
+**Only the listed sites are left out.**
+- A call is left out exactly when its site is listed. `left_out_count()` is the number of those calls, and `call_count()` is the number of the rest.
+- A call that's left out is never waste, and is in no batch or overlap, so no read is told to start with it.
+- If no call is left out, the report is the same as with no list. Two lists that leave out the same calls give the same report.
 
 **The log is read as it was given.**
 - The report has exactly the calls that it was given, in order of start time, and ties keep their order.
@@ -155,12 +204,13 @@ These hold for every report. The claims are in [roundtrips.stet](roundtrips.stet
 The proofs stop at the log, so they know nothing of a need, a write or a row that wasn't recorded. They don't show that the package never panics, or how long it takes.
 
 ## What's only tested
-**That the waste is found.** A report with no findings would satisfy all of the above, and pass any `max_waste`. Random logs of up to 80 calls are checked against a plain model, which says exactly which reuses, batches and overlaps there should be. Some batches and waits are known to be missed ([NOTES.md](NOTES.md)). The limits on calls don't depend on what's found.
+**That the waste is found.** A report with no findings would satisfy all of the above, and pass any `max_waste`. Random logs of up to 80 calls, with and without sites left out, are checked against a plain model, which says exactly which reuses, batches and overlaps there should be. Some batches and waits are known to be missed ([NOTES.md](NOTES.md)). The limits on calls don't depend on what's found.
 
 These are checked on random logs too:
 - With every fix made, a program that's run against a pretend backend sees the same data, row by row. If its calls were made in turn, it makes exactly `waste()` fewer round trips.
 - A caller that starts a few calls at a time, and waits for them all, waits less by exactly what the overlaps save.
 - Among the reads that are free to move and that no fix takes, none is left waiting for another that it could start with. The exceptions are a wait that it shares with a call that can't move there, and some waits amid a batch.
+- If calls are made in turn, a library that's left out can add reads of its own table between them, and no site's savings change.
 - How a site's waste is split by fix, shape and access, and the sites that each saving points to. These include every site that has to change.
 - The order of the findings, of a call's links, of a site's savings, and of sites whose waste is equal.
 - The sites that `OverBudget` names, and their counts.
