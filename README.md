@@ -174,31 +174,37 @@ A `Budget` has `max_calls`, and may have `max_calls_per_site` and `max_waste`. S
 A million calls take one to four seconds, even if each names a row or a thousand sites are left out, and up to seven if each has its own site.
 
 ## What's proved
-These hold for every report. The claims are in [roundtrips.stet](roundtrips.stet) and [proved.stet](proved.stet), and their terms are in [rules.stet](rules.stet). A call *needs* an earlier one that returned one of its arguments, or that touched the same data if either is a write.
+These hold for every report. The claims are in [roundtrips.stet](roundtrips.stet) and [proved.stet](proved.stet), and their terms are in [rules.stet](rules.stet). They're about a report's findings, links and counts. Its text, and the sites that a line of advice names, are only tested.
+
+A call *needs* an earlier one that returned one of its arguments, or that touched the same data if either is a write. *Earlier* goes by start time, and then by the log's order.
 
 **The advice is safe.**
-- A read is only called redundant if it's identical to an earlier one, and no write that may have touched any of its rows came between them or overlapped either. That earlier read is never called redundant itself, so it's still made.
+- A read is only called redundant if it's identical to an earlier one, and no write that may have touched its rows ran between them or during either. That earlier read is never called redundant itself, so it's still made.
 - A batch's calls share a site, a shape and tables, and are all reads or all writes. No write came between two of them if it touched the data of both.
-- No call in a batch or an overlap needs another in it, directly or by way of other calls. All that an overlap's later calls need was over when its first one started.
-- A read gets no fix if it overlapped a write to its data.
-- A write is never reused or overlapped. It's only batched if it's marked, and overlapped no other call to its data.
-- All of the fixes can be made together. There's an order in which each batch and each overlap is one step, every call comes after all that it needs, and a reused result arrives before any call that needed the reread. In that order every write is still made exactly once, each row gets its writes in the same order, and every read comes after just the writes to its rows that it did before.
+- No call in a batch or an overlap needs another in it, directly or by way of other calls.
+- A read is only told to start with another if all that it directly needs had finished when that one started.
+- A read gets no fix if it ran at the same time as a write to its data.
+- A write's only fix is a batch, and only if it's marked and no other call to its data ran at the same time.
+- All of the fixes can be made together, with each batch and each overlap as one step. Every call then still comes after all that it needs, and a reused result arrives in time. Every write is made exactly once, each row gets its writes in the same order, and every read sees the same writes as before.
 
-**The numbers are right.**
-- A reuse saves each of its calls, and a batch all but its first. An overlap saves only calls that waited for another in it, and exactly one fewer than the most of its calls that ran one after another.
-- If an overlap moves a call, it also moves every call that was started after the same calls were over, apart from reused reads. So none is left to make that wait anyway.
+To make the fixes, you may have to move other calls too. That includes writes to different rows, and calls that are left out, which you may not be able to move.
+
+**The numbers add up.**
+- A reuse saves each of its calls, and a batch all but its first.
+- An overlap saves one fewer than its longest run of calls that were made one after another. Each call that it saves started after another in it had finished.
+- An overlap moves calls that were started together all at once, apart from reused reads. The log only shows them as started together if no call finished between their starts. If an unrelated one did, the overlap may count a wait that your program would still have.
 - No call is in two findings, or is counted twice in one. `waste()` is the total of the findings' savings.
-- `sites()` lists each site that made a call and isn't left out once, with its own number of calls and its own total of waste, and the most wasteful first.
-- `check` passes exactly when the number of calls, the waste that was found and the number of calls at each site are within their limits. The calls that are left out are in neither number of calls.
+- `sites()` lists each site once if it made a call and isn't left out. Each has its own number of calls and its own total of waste, and the most wasteful come first.
+- `check` passes exactly when the number of calls, the waste that was found and the number of calls at each site are within their limits. Calls that are left out aren't counted.
 
 **Only the listed sites are left out.**
 - A call is left out exactly when its site is listed. `left_out_count()` is the number of those calls, and `call_count()` is the number of the rest.
-- A call that's left out is never waste, and is in no batch or overlap, so no read is told to start with it.
+- A call that's left out is never waste, and is in no batch or overlap.
 - If no call is left out, the report is the same as with no list. Two lists that leave out the same calls give the same report.
 
 **The log is read as it was given.**
 - The report has exactly the calls that it was given, in order of start time, and ties keep their order.
-- A log is refused exactly when a call finished before it started, or names a row of a table that it doesn't list. The failure gives the first such call's position and site. It's about the times if those are backward, and otherwise gives such a table.
+- A log is refused exactly when a call finished before it started, or names a row of a table that it doesn't list. The failure gives the first such call's site, and its position in the log that you passed. A call with both faults is refused for its times.
 - Each argument that an earlier call returned is linked to the first call that did, and there are no other links.
 
 The proofs stop at the log, so they know nothing of a need, a write or a row that wasn't recorded. They don't show that the package never panics, or how long it takes.
