@@ -1,0 +1,36 @@
+import roundtrips { Call, analyze }
+import ./logs { get, groups, in_turn, marked, naming, put }
+
+// A call that takes or releases a lock, recorded as README.md says.
+fn locking(name: Str) -> Call { Call { ..put("locks"), site: name, shape: name } }
+
+fn locked(calls: [Call]) -> List<Call> { [locking("lock")] + calls + [locking("unlock")] }
+
+fn read_account(site: Str) -> Call { Call { ..naming("accounts/7", get("accounts")), site } }
+
+fn update_account(id: Int) -> Call {
+  Call { ..naming("accounts/{id}", put("accounts")), site: "update" }
+}
+
+test "a locked read doesn't reuse one from before the lock" {
+  log = [read_account("peek")] + locked([read_account("read"), update_account(7)])
+  expect analyze(in_turn(log)).findings == []
+}
+
+test "a locked read isn't started before its lock" {
+  log = [get("config")] + locked([read_account("read"), update_account(7)])
+  expect analyze(in_turn(log)).findings == []
+}
+
+test "updates that are locked separately aren't batched" {
+  log = List.filled_by(50, id => locked([marked(update_account(id))])).flat_map(calls => calls)
+  expect analyze(in_turn(log)).findings == []
+}
+
+test "a read is only reused under one taking of a lock" {
+  read = read_account("read")
+  expect analyze(in_turn(locked([read]) + locked([read]))).findings == []
+
+  log = in_turn(locked([read, read]))
+  expect groups(:reuse, log) == [[2]] and analyze(log).waste() == 1
+}
