@@ -65,6 +65,19 @@ fn run_fixed(report: Report, edit rng: random.Rng) -> List<Step> {
   taken
 }
 
+// Says in which step of the fixed program each call's answer is fetched. For a reread, that's the
+// step of its original.
+pub fn steps_once_fixed(report: Report, edit rng: random.Rng) -> List<Int> {
+  var fetched_in = List.filled(report.calls.size, 0)
+  for index, step in run_fixed(report, edit rng) {
+    for at in step.calls {
+      fetched_in[at] = if step.reused is some(original) { fetched_in[original] } else { index }
+    }
+  }
+
+  fetched_in
+}
+
 fn round_trips(steps: [Step]) -> Int { steps.count(step => step.reused is none) }
 
 test "with every fix made, the program finishes and each call sees what it did" (seed: u64) {

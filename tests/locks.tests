@@ -1,5 +1,8 @@
+import random
 import roundtrips { Call, analyze }
+import ./fixes { steps_once_fixed }
 import ./logs { get, groups, in_turn, marked, naming, put }
+import ./random_logs { analyze_like, on_random_reports }
 
 // A call that takes or releases a lock, recorded as README.md says.
 fn locking(name: Str) -> Call { Call { ..put("locks"), site: name, shape: name } }
@@ -33,4 +36,29 @@ test "a read is only reused under one taking of a lock" {
 
   log = in_turn(locked([read, read]))
   expect groups(:reuse, log) == [[2]] and analyze(log).waste() == 1
+}
+
+// Has some of a log's calls take or release a lock instead. They keep their sites and their times,
+// so a lock may be a library's, or run beside other calls.
+fn with_locks(calls: [Call], edit rng: random.Rng) -> List<Call> {
+  calls.map(call => {
+    if rng.below(8) > 0 { return call }
+    Call { ..locking("lock"), site: call.site, start: call.start, finish: call.finish }
+  })
+}
+
+test "with every fix made, each call is answered on the side of each lock that it was on" (
+  seed: u64,
+) {
+  var rng = random.new(seed)
+  on_random_reports(seed, original => {
+    report = analyze_like(original, with_locks(original.calls, edit rng))
+    steps = steps_once_fixed(report, edit rng)
+    for lock, call in report.calls {
+      if call.shape != "lock" { continue }
+
+      expect steps[..lock].all(step => step < steps[lock])
+      expect steps[lock + 1..].all(step => step > steps[lock])
+    }
+  })
 }
