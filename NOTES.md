@@ -12,6 +12,7 @@ None.
 6. A log passes its budget exactly when it's within every limit.
 7. A call that's left out is never waste, and never counts toward a limit.
 8. If no call is left out, the report is the same as with no list of sites.
+9. In a log that's recorded as README.md says, no call is moved or reused across a lock or an unlock.
 
 ## Other rules
 The owner has decided these:

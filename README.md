@@ -143,8 +143,9 @@ Wrap your backend's client, and make a `Call` for each call of one page, request
 - **Name a key's kind,** as in `"user:7"`, and spell it the same way in arguments and results. With bare numbers, user 7 looks like post 7, and savings are missed. Keys and table names are compared exactly.
 - **Return every value that a later call may pass,** such as foreign keys and cursors. If a call has to follow another for some other reason, such as a permission check, put a made-up key in the first one's `returned_keys` and the second one's `arguments`.
 - **Use `call.without_echoes()` if rows repeat what was passed,** such as a tenant's id. Otherwise each call seems to need the one before. Don't use it for a call that picks among its arguments, such as a filter, since later calls do need its answer.
-- **List every table that a call touches,** including those behind views and triggers. A call that lists none may touch any.
-- **Record as a `:write` whatever mustn't be moved or skipped,** such as a commit, a lock, a sequence's next value or a poll. Leave it unmarked, and list no tables for a commit, so that nothing is moved across it.
+- **List every table that a call touches,** including those behind views and triggers, unless it's a lock or a commit. A call that lists none may touch any.
+- **Record as a `:write` whatever mustn't be moved or skipped,** such as a commit, a sequence's next value or a poll. Leave it unmarked, and list no tables for a commit, so that nothing is moved across it.
+- **Record a call that takes or releases a lock as an unmarked write that lists no tables,** and so names no rows. That includes a `SELECT … FOR UPDATE`, and the commit or rollback that releases it. A log can't show what a lock guards, so there are two limits. No saving is found across such a call, even for data that the lock doesn't guard. And a lock that lists tables protects only the data that it touches, so other calls may be moved or reused across it, which could lose an update.
 - **To keep two writes in order, list a made-up table in both,** such as `"order:checkout"`, and name none of its rows. Otherwise a batch may reorder writes to different rows or tables, even unmarked ones. A write that lists no tables already keeps its place, so add none to it.
 - **Log a streamed call before the calls that use its rows,** and not when it finishes. If two calls have the same start, the log's order says which came first.
 - **Give a fake backend some delay.** Calls that take no time look as if they waited for each other.
@@ -214,6 +215,7 @@ The proofs stop at the log, so they know nothing of a need, a write or a row tha
 
 These are checked on random logs too:
 - With every fix made, a program that's run against a pretend backend sees the same data, row by row. If its calls were made in turn, it makes exactly `waste()` fewer round trips.
+- With every fix made, each call stays on its side of every lock and unlock.
 - A caller that starts a few calls at a time, and waits for them all, waits less by exactly what the overlaps save.
 - Among the reads that are free to move and that no fix takes, none is left waiting for another that it could start with. The exceptions are a wait that it shares with a call that can't move there, and some waits amid a batch.
 - If calls are made in turn, a library that's left out can add reads of its own table between them, and no site's savings change.

@@ -7,11 +7,12 @@ pub data Call {
   site: Text,
   // The query or the route, with its arguments left out.
   shape: Text,
-  // A call that changes anything, takes a lock or ends a transaction is a write.
+  // A call that changes anything, takes or releases a lock, or ends a transaction is a write.
   access: Access,
   // Marks a write that may succeed or fail together with others. It means nothing on a read.
   is_batchable: Bool = false,
   // The tables, collections or other stores that it touches. If it names none, it may touch any.
+  // A call that takes or releases a lock has to name none, so that nothing is moved across it.
   tables: List<Text> = [],
   // The rows that it touches. If it names none of a table that it lists, it may touch them all.
   rows: List<Row> = [],

@@ -5,7 +5,7 @@ import ./logs { get, groups, in_turn, marked, naming, put }
 import ./random_logs { analyze_like, on_random_reports }
 
 // A call that takes or releases a lock, recorded as README.md says.
-fn locking(name: Str) -> Call { Call { ..put("locks"), site: name, shape: name } }
+fn locking(name: Str) -> Call { Call { ..put(name), shape: name, tables: [] } }
 
 fn locked(calls: [Call]) -> List<Call> { [locking("lock")] + calls + [locking("unlock")] }
 
@@ -36,6 +36,14 @@ test "a read is only reused under one taking of a lock" {
 
   log = in_turn(locked([read, read]))
   expect groups(:reuse, log) == [[2]] and analyze(log).waste() == 1
+}
+
+test "a lock that lists tables protects only the data that it touches" {
+  (peek, read) = (read_account("peek"), read_account("read"))
+  expect groups(:reuse, in_turn([peek, put("locks"), read])) == [[2]]
+
+  row_lock = Call { ..naming("accounts/7", put("locks")), tables: ["locks", "accounts"] }
+  expect analyze(in_turn([peek, row_lock, read])).findings == []
 }
 
 // Has some of a log's calls take or release a lock instead. They keep their sites and their times,
