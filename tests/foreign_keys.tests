@@ -1,5 +1,7 @@
+import random
 import roundtrips { Call, analyze }
-import ./logs { groups, in_turn, marked, naming, put }
+import ./fixes { steps_once_fixed }
+import ./logs { get, groups, in_turn, marked, naming, put }
 
 // These record the writes to orders and their items as README.md says.
 
@@ -16,6 +18,11 @@ fn delete_order(id: Int) -> Call {
   Call { ..naming("orders/{id}", put("orders")), site: "order:3", shape: "delete order" }
 }
 
+fn renumber_order(id: Int, new_id: Int) -> Call {
+  update = put("orders", "", "order:{new_id}")
+  Call { ..naming("orders/{id} orders/{new_id}", update), site: "order:4", shape: "renumber order" }
+}
+
 fn fifty_items() -> List<Call> { List.filled_by(50, id => add_item(id, order: 1)) }
 
 test "an order's items are batched" {
@@ -30,4 +37,70 @@ test "items aren't batched across their order's deletion" {
   items = fifty_items()
   log = in_turn([insert_order(1)] + items[..20] + [delete_order(1)] + items[20..])
   expect groups(:batch, log).map(calls => calls.size) == [20, 30] and analyze(log).waste() == 48
+}
+
+// What a shop does to one of its orders.
+type Action = insert | add_item | look_up | delete | renumber(Int)
+
+fn random_job(edit rng: random.Rng) -> List<(Int, Action)> {
+  List.filled_by(rng.below(40), _ => {
+    action: Action = match rng.below(12) {
+      0 | 1 => :insert
+      2 | 3 => :look_up
+      4 => :delete
+      5 => :renumber(rng.below(4))
+      else => :add_item
+    }
+
+    (rng.below(4), action)
+  })
+}
+
+// Every call is marked, so that all that can be batched is.
+fn log_of(job: [(Int, Action)]) -> List<Call> {
+  in_turn(List.filled_by(job.size, at => {
+    (order, action) = job[at]
+    marked(match action {
+      :insert => insert_order(order)
+      :add_item => add_item(at, order)
+      :look_up => naming("orders/{order}", get("orders", "order:{order}"))
+      :delete => delete_order(order)
+      :renumber(new_id) => renumber_order(order, new_id)
+    })
+  }))
+}
+
+test "with every fix made, an item follows its order's insert, and keeps its side of a deletion" (
+  seed: u64,
+) {
+  var rng = random.new(seed)
+  job = random_job(edit rng)
+  steps = steps_once_fixed(analyze(log_of(job)), edit rng)
+  for item, (parent, child_action) in job {
+    if child_action is not :add_item { continue }
+
+    for at, (order, action) in job {
+      must_keep_order = match action {
+        :insert => order == parent and at < item
+        :delete => order == parent
+        :renumber(new_id) => parent == order or parent == new_id
+        :add_item | :look_up => false
+      }
+
+      if must_keep_order {
+        expect (steps[at] - steps[item]).sign() == (at - item).sign()
+      }
+    }
+  }
+}
+
+test "items that are added to one order in a row share a batch" (seed: u64) {
+  var rng = random.new(seed)
+  job = random_job(edit rng)
+  batches = groups(:batch, log_of(job))
+  for at in 1..job.size {
+    if job[at].1 is :add_item and job[at - 1] == job[at] {
+      expect batches.any(calls => calls.has(at - 1) and calls.has(at))
+    }
+  }
 }
