@@ -13,6 +13,7 @@ None.
 7. A call that's left out is never waste, and never counts toward a limit.
 8. If no call is left out, the report is the same as with no list of sites.
 9. In a log that's recorded as README.md says, no call is moved or reused across a lock or an unlock.
+10. In such a log, no child's write is moved ahead of its parent's insert or across its deletion.
 
 ## Other rules
 The owner has decided these:

@@ -92,9 +92,16 @@ job:5: 50 calls
 A call that names no rows of a table that it lists may touch the whole table. Two calls touch *the same data* if they share a table, and either may touch all of it or both name the same row of it. So leaving rows out is always safe, but naming too few makes the advice wrong:
 - **Name the row for a lookup by key,** even if the row is missing, since an insert of it would change the answer.
 - **Never name rows for a search or a count.** Its answer depends on rows that it didn't return.
-- **A write must name every row that it changes,** including by cascades and triggers. If you can't tell which those are, list their table and name none of its rows. The same goes for rows that it only checks, such as a foreign key's parent.
+- **A write must name every row that it changes,** including by cascades and triggers. If you can't tell which those are, list their table and name none of its rows. The same goes for rows that it only checks, apart from a foreign key's parent.
 - **Spell each row one way.** Tables and keys are compared exactly, so `"7"` and `"07"` are different rows, and so are a user's id and their e-mail address.
 - **Only mark a write if it may succeed or fail together with others.** The mark means nothing on a read. Marked writes that name no rows touch the same data, so they aren't batched.
+
+Record a foreign key as follows. An order's fifty items can then be one batch, and none is moved ahead of the order's insert or across its deletion.
+- **A child's write doesn't list its parent's table or name its row,** unless it changes that row too, as a trigger may.
+- **The parent's insert returns its key, and the child passes it.** That goes for a key that your program chose too, so don't use `without_echoes()` on that insert.
+- **A write that deletes a parent or changes its key also lists its children's table, and names none of its rows.**
+
+If a table refers to itself, a child's write lists it and names just its own row, and a write that deletes a parent or changes its key names no rows of it.
 
 ## Leaving out sites that aren't yours
 A framework or a library may make calls that you can't fix. List their sites in `leave_out`, and they get no advice and use none of your budget.
@@ -142,8 +149,8 @@ Sites are compared exactly. The list's order, its repeats and any site that made
 Wrap your backend's client, and make a `Call` for each call of one page, request or job. The advice is only as good as the log:
 - **Name a key's kind,** as in `"user:7"`, and spell it the same way in arguments and results. With bare numbers, user 7 looks like post 7, and savings are missed. Keys and table names are compared exactly.
 - **Return every value that a later call may pass,** such as foreign keys and cursors. If a call has to follow another for some other reason, such as a permission check, put a made-up key in the first one's `returned_keys` and the second one's `arguments`.
-- **Use `call.without_echoes()` if rows repeat what was passed,** such as a tenant's id. Otherwise each call seems to need the one before. Don't use it for a call that picks among its arguments, such as a filter, since later calls do need its answer.
-- **List every table that a call touches,** including those behind views and triggers, unless it's a lock or a commit. A call that lists none may touch any.
+- **Use `call.without_echoes()` if rows repeat what was passed,** such as a tenant's id. Otherwise each call seems to need the one before. Don't use it for a call that picks among its arguments, such as a filter, or for a parent's insert, since later calls do need its answer.
+- **List every table that a call touches,** including those behind views and triggers, unless it's a lock or a commit. Leave off a table that it only checks for a foreign key's parent. A call that lists none may touch any.
 - **Record as a `:write` whatever mustn't be moved or skipped,** such as a commit, a sequence's next value or a poll. Leave it unmarked, and list no tables for a commit, so that nothing is moved across it.
 - **Record a call that takes or releases a lock as an unmarked write that lists no tables,** and so names no rows. That includes a `SELECT … FOR UPDATE`, and the commit or rollback that releases it. A log can't show what a lock guards, so there are two limits. No saving is found across such a call, even for data that the lock doesn't guard. And a lock that lists tables protects only the data that it touches, so other calls may be moved or reused across it, which could lose an update.
 - **To keep two writes in order, list a made-up table in both,** such as `"order:checkout"`, and name none of its rows. Otherwise a batch may reorder writes to different rows or tables, even unmarked ones. A write that lists no tables already keeps its place, so add none to it.
@@ -216,6 +223,7 @@ The proofs stop at the log, so they know nothing of a need, a write or a row tha
 These are checked on random logs too:
 - With every fix made, a program that's run against a pretend backend sees the same data, row by row. If its calls were made in turn, it makes exactly `waste()` fewer round trips.
 - With every fix made, each call stays on its side of every lock and unlock.
+- With every fix made, a child's write still follows its parent's insert, and stays on its side of the parent's deletion or change of key. Children that are inserted in a row share a batch.
 - A caller that starts a few calls at a time, and waits for them all, waits less by exactly what the overlaps save.
 - Among the reads that are free to move and that no fix takes, none is left waiting for another that it could start with. The exceptions are a wait that it shares with a call that can't move there, and some waits amid a batch.
 - If calls are made in turn, a library that's left out can add reads of its own table between them, and no site's savings change.

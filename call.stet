@@ -34,7 +34,7 @@ internal fn Call.names_rows_of(self, name: Str) -> Bool { @rows.any(row => row.t
 
 // Drops the returned keys that were also arguments. Use it for a call whose rows repeat what it was
 // given, such as a tenant's id, or later calls that pass that id will seem to need this one. Don't
-// use it for a call that picks among its arguments.
+// use it for a call that picks among its arguments, or for the insert of a foreign key's parent.
 pub fn Call.without_echoes(self) -> Call {
   arguments = Set.of(@arguments)
   Call { ..self, returned_keys: @returned_keys.filter(key => not arguments.has(key)) }

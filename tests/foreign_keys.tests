@@ -10,17 +10,18 @@ fn insert_order(id: Int) -> Call {
 }
 
 fn add_item(id: Int, order: Int) -> Call {
-  insert = marked(naming("items/{id} orders/{order}", put("items", "order:{order}")))
-  Call { ..insert, site: "order:2", shape: "add item", tables: ["items", "orders"] }
+  insert = marked(naming("items/{id}", put("items", "order:{order}")))
+  Call { ..insert, site: "order:2", shape: "add item" }
 }
 
 fn delete_order(id: Int) -> Call {
-  Call { ..naming("orders/{id}", put("orders")), site: "order:3", shape: "delete order" }
+  delete = naming("orders/{id}", put("orders"))
+  Call { ..delete, site: "order:3", shape: "delete order", tables: ["orders", "items"] }
 }
 
 fn renumber_order(id: Int, new_id: Int) -> Call {
-  update = put("orders", "", "order:{new_id}")
-  Call { ..naming("orders/{id} orders/{new_id}", update), site: "order:4", shape: "renumber order" }
+  update = naming("orders/{id} orders/{new_id}", put("orders", "", "order:{new_id}"))
+  Call { ..update, site: "order:4", shape: "renumber order", tables: ["orders", "items"] }
 }
 
 fn fifty_items() -> List<Call> { List.filled_by(50, id => add_item(id, order: 1)) }
@@ -37,6 +38,14 @@ test "items aren't batched across their order's deletion" {
   items = fifty_items()
   log = in_turn([insert_order(1)] + items[..20] + [delete_order(1)] + items[20..])
   expect groups(:batch, log).map(calls => calls.size) == [20, 30] and analyze(log).waste() == 48
+}
+
+// The first item is for an order from before the log. README.md warns against the second log.
+test "an insert that's given its key has to return it too, or its items could go first" {
+  insert = Call { ..insert_order(2), arguments: ["order:2"] }
+  (first, second) = (add_item(1, order: 1), add_item(2, order: 2))
+  expect groups(:batch, in_turn([first, insert, second])) == []
+  expect groups(:batch, in_turn([first, insert.without_echoes(), second])) == [[0, 2]]
 }
 
 // What a shop does to one of its orders.
