@@ -255,6 +255,13 @@ pub fn Report.sites(self) -> List<Site> {
   claim every site in result { rules.has_own_waste(@calls, @findings, site) }
   claim rules.is_most_wasteful_first(result)
 
+  // A batch's line never names a source that supplied none of its items.
+  claim every site in result {
+    every saving in site.savings {
+      rules.names_only_sources(@calls, @links, @findings, site.name, saving)
+    }
+  }
+
   sites.tally_sites(@calls, @left_out_sites, @links, @findings)
 }
 

@@ -5,7 +5,7 @@ import ./budget { Budget }
 import ./call { Call, Row }
 import ./findings { Finding }
 import ./links { Link }
-import ./sites { Site }
+import ./sites { Saving, Site }
 
 pub spec fn is_ascending(positions: [Size]) -> Bool {
   every i in 0..positions.size {
@@ -380,6 +380,52 @@ pub spec fn listed_waste(site: Site) -> Int { site.savings.sum(saving => saving.
 
 pub spec fn has_own_waste(calls: [Call], findings: [Finding], site: Site) -> Bool {
   listed_waste(site) == waste_at(calls, findings, site.name)
+}
+
+// An argument that every call of a batch passes isn't one of its items.
+pub spec fn is_item(calls: [Call], batch: [Size], key: Text) -> Bool {
+  any position in batch {
+    position < calls.size and not calls[position].arguments.has(key)
+  }
+}
+
+// Whether a call is in this batch, and has an item that's linked to the supplier.
+pub spec fn has_item_from(
+  calls: [Call],
+  links: [List<Link>],
+  batch: Finding,
+  position: Size,
+  supplier: Size,
+) -> Bool {
+  batch.fix is :batch
+    and batch.calls.has(position)
+    and position < links.size
+    and any link in links[position] {
+      link.supplier == supplier and is_item(calls, batch.calls, link.key)
+    }
+}
+
+// Whether each site that a batch's line names supplied an item to one of that line's batches.
+pub spec fn names_only_sources(
+  calls: [Call],
+  links: [List<Link>],
+  findings: [Finding],
+  site: Text,
+  saving: Saving,
+) -> Bool {
+  saving.fix is not :batch or every source in saving.related_sites {
+    any batch in findings {
+      any position in 0..calls.size {
+        any supplier in 0..calls.size {
+          has_item_from(calls, links, batch, position, supplier)
+            and calls[position].site == site
+            and calls[position].shape == saving.shape
+            and calls[position].access == saving.access
+            and calls[supplier].site == source
+        }
+      }
+    }
+  }
 }
 
 pub spec fn is_most_wasteful_first(sites: [Site]) -> Bool {

@@ -83,22 +83,29 @@ test "an overlap names each site that has to move to save the wait" {
     """
 }
 
+// The sites that a saved call of a reuse or an overlap points to.
 fn sites_to_look_at(calls: [Call], finding: Finding, saved: Size) -> List<Text> {
-  if finding.fix is not :batch {
-    beside =
-      finding.calls.filter(at => at != saved and finding.saved.last_where(i => i <= at) == saved)
-    return [calls[finding.anchor].site] + beside.map(at => calls[at].site)
-  }
+  beside =
+    finding.calls.filter(at => at != saved and finding.saved.last_where(i => i <= at) == saved)
+  [calls[finding.anchor].site] + beside.map(at => calls[at].site)
+}
 
-  var suppliers = List<Text>()
-  for at in finding.calls {
-    for key in calls[at].arguments {
-      supplier = calls[..at].first_where(call => call.returned_keys.has(key)) else continue
-      suppliers.push(supplier.site)
+// Goes through the log, and notes who first returned each item of a line's batches.
+fn item_sources(report: Report, name: Str, saving: Saving) -> List<Text> {
+  calls = report.calls
+  var sources = List<Text>()
+  for at, call in calls {
+    finding = report.findings.first_where(finding => finding.calls.has(at)) else continue
+    if call.site != name or not is_saving_for(saving, finding, call) { continue }
+
+    for key in call.arguments {
+      if finding.calls.all(other => calls[other].arguments.has(key)) { continue }
+      supplier = calls[..at].first_where(other => other.returned_keys.has(key)) else continue
+      sources.push(supplier.site)
     }
   }
 
-  suppliers
+  sources
 }
 
 fn is_saving_for(saving: Saving, finding: Finding, call: Call) -> Bool {
@@ -125,7 +132,12 @@ fn savings_at(report: Report, name: Str) -> List<Saving> {
       }
 
       savings[index].round_trips += 1
-      savings[index].related_sites.extend(sites_to_look_at(report.calls, finding, at))
+      related = match finding.fix {
+        :batch => item_sources(report, name, savings[index])
+        :reuse | :overlap => sites_to_look_at(report.calls, finding, at)
+      }
+
+      savings[index].related_sites.extend(related)
     }
   }
 
@@ -138,7 +150,10 @@ test "each site has exactly its own savings, largest first, and they point to th
   on_random_reports(
     seed,
     report => for site in report.sites() {
-      expect site.savings == savings_at(report, site.name).sorted_by(saving => -saving.round_trips)
+      expected = savings_at(report, site.name).sorted_by(saving => -saving.round_trips)
+      expect site.savings == expected
+      expect site.savings.map(saving => saving.related_sites.keys())
+        == expected.map(saving => saving.related_sites.keys())
     },
   )
 }

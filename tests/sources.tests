@@ -1,7 +1,8 @@
 // Where a batch's line says that its items came from.
 
 import roundtrips { Call, Link, analyze }
-import ./logs { get, in_turn }
+import ./logs { during, get, in_turn }
+import ./random_logs { analyze_like, on_random_reports }
 
 fn session(returned: Str) -> Call { Call { ..get("sessions", "", returned), site: "session:1" } }
 
@@ -64,4 +65,15 @@ test "first use goes by the log, even if a line's batches interleave" {
   heads: List<Call> = [get("left", "", "a1"), get("right", "", "b1")]
   walks = [get_user("a1", "a2"), get_user("a2"), get_user("b1", "b2"), get_user("b2")]
   expect sources(heads + walks) == ["left", "page:2", "right"]
+}
+
+// This asks what a user would, and knows nothing of how items are told from other arguments.
+test "a session's key that every call passes is never named as a source" (seed: u64) {
+  on_random_reports(seed, original => {
+    calls = original.calls.map(call => Call { ..call, arguments: call.arguments + ["tenant:1"] })
+    report = analyze_like(original, [during(-2, -1, session("tenant:1"))] + calls)
+    for saving in report.sites().flat_map(site => site.savings) {
+      if saving.fix is :batch { expect not saving.related_sites.has("session:1") }
+    }
+  })
 }
