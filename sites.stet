@@ -7,6 +7,7 @@ import ./rules {
   calls_at, count_at, counts_every_site, has_own_waste, is_most_wasteful_first, listed_waste,
   waste_at,
 }
+import ./sources { find_sources }
 
 pub data Site { name: Text, call_count: Size, savings: List<Saving> }
 
@@ -17,7 +18,7 @@ pub data Saving {
   access: Access = :read,
   shape: Text,
   round_trips: Size,
-  // Where the original read was made for a reuse, where the arguments came from for a batch, and
+  // Where the original read was made for a reuse, where the items came from for a batch, and
   // the calls to start with for an overlap, including any that have to move along with this one.
   related_sites: Set<Text>,
 }
@@ -122,12 +123,16 @@ fn add_up_savings(
       })
 
       saving.round_trips += 1
-
-      // A batch has one site and one shape, so its related sites are only added once.
-      if index == 0 or fix is not :batch {
-        for at in related_calls(links, finding, index) { saving.related_sites.add(calls[at].site) }
-      }
+      for at in related_calls(finding, index) { saving.related_sites.add(calls[at].site) }
     }
+  }
+
+  // A line's batches may interleave, so their sources are added together, in order of first use.
+  for source in find_sources(calls, links, findings) {
+    call = calls[source.position]
+    edit saving = savings.get((call.site, call.shape, :batch, call.access))
+      else panic("each batch saves a call of its own site, shape and access")
+    saving.related_sites.add(calls[source.supplier].site)
   }
 
   savings
@@ -138,10 +143,10 @@ spec fn saved_at(savings: [MapEntry<(Text, Text, Fix, Access), Saving>], site: T
 }
 
 // The calls to look at for one of a finding's saved calls, which is given by its index.
-fn related_calls(links: [List<Link>], finding: Finding, index: Size) -> List<Size> {
+fn related_calls(finding: Finding, index: Size) -> List<Size> {
   match finding.fix {
     :reuse => [finding.anchor]
-    :batch => finding.calls.flat_map(at => links[at].map(link => link.supplier))
+    :batch => []  // Its sources belong to the whole batch, and not to one saved call.
     :overlap => {
       // The calls up to the next saved one shared this one's wait.
       next_saved = finding.saved.get(index + 1) else Int.max_value()

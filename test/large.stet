@@ -82,6 +82,19 @@ fn measure_left_out(size: Int) {
   measure("every call left out", log, 0, theirs + ["row"])
 }
 
+// Each call of these batches passes keys that the first call returned.
+fn measure_shared_arguments(size: Int) {
+  session = [call(0, "session", [], ["tenant"] + List.filled_by(size, i => "{i}"))]
+  fetches = List.filled_by(size, i => call(i + 1, "row", ["tenant", "{i}"], []))
+  measure("a fan-out for one tenant", session + fetches, size - 1)
+
+  wide = List.filled_by(3, i => call(i + 1, "row", session[0].returned_keys + ["page {i}"], []))
+  measure("calls that share all but one argument", session + wide, 2)
+
+  walks = List.filled_by(size, i => call(i + 1, "row", ["tenant", "node {i}"], ["node {i + 2}"]))
+  measure("two chains, batched a level at a time", session + walks, size / 2)
+}
+
 fn main() {
   size = match Env.args().first() {
     some(argument) => argument.to_int() else fail BadSize {}
@@ -105,4 +118,5 @@ fn main() {
   measure("a write after each read", mixed, 0)
   measure_rows(size)
   measure_left_out(size)
+  measure_shared_arguments(size)
 }
