@@ -38,6 +38,8 @@ test "items aren't batched across their order's deletion" {
   items = fifty_items()
   log = in_turn([insert_order(1)] + items[..20] + [delete_order(1)] + items[20..])
   expect groups(:batch, log).map(calls => calls.size) == [20, 30] and analyze(log).waste() == 48
+  expect "{analyze(log)}".lines()[2]
+    == "  batch saves 48: `add item` is called for one item at a time (writes, 2 separate batches)"
 }
 
 // The first item is for an order from before the log. README.md warns against the second log.

@@ -1,0 +1,63 @@
+// How the report's lines are written.
+
+import roundtrips { Call, analyze }
+import ./logs { get, in_turn }
+
+fn at(site: Str, call: Call) -> Call { Call { ..call, site } }
+
+fn last_line(log: [Call]) -> Text {
+  text = "{analyze(in_turn(log))}"
+  text.lines().last() else panic("a report has a line of totals")
+}
+
+// Reads the heads of two chains, and then walks one chain and the other.
+fn two_walks(length: Int) -> List<Call> {
+  var log: List<Call> = [at("t:1", get("heads", "", "a1 b1"))]
+  for chain in ["a", "b"] {
+    for n in 1..=length {
+      log.push(Call {
+        ..get("nodes", "{chain}{n}", "{chain}{n + 1}"),
+        site: "t:2",
+        shape: "get node",
+      })
+    }
+  }
+
+  log
+}
+
+test "a line of several batches ends with their number" {
+  expect last_line(two_walks(1)) == "  batch saves 1: `get node` is called for each item from t:1"
+  expect last_line(two_walks(3))
+    == "  batch saves 3: `get node` is called for each item from t:1, t:2 (3 separate batches)"
+  expect last_line(two_walks(1200)).ends_with(" t:1, t:2 (1,200 separate batches)")
+}
+
+test "a line of several overlaps ends with their number" {
+  log = [
+    at("p:1", get("a", "", "x")),
+    at("p:3", get("c", "u", "v")),
+    at("p:2", get("b", "x")),
+    at("p:3", get("c", "v")),
+  ]
+
+  expect last_line(log)
+    == "  overlap saves 2: `get c` could start together with p:1, p:2 (2 separate overlaps)"
+}
+
+test "an overlap is counted once on each line that it saves a round trip on" {
+  same_shape = ["b", "c"].map(name => Call { ..get(name), site: "p:2", shape: "get" })
+  expect "{analyze(in_turn([get("a")] + same_shape + [get("d")]))}" == """
+    4 calls, 3 round trips to save
+    p:2: 2 calls
+      overlap saves 2: `get` could start together with a
+    d: 1 call
+      overlap saves 1: `get d` could start together with a
+    """
+}
+
+test "a line for reuse has no number, however many reads it repeats" {
+  log = [1, 2, 1, 2].map(id => get("users", "user:{id}"))
+  expect "{analyze(in_turn(log))}".lines()
+    .has("  reuse saves 2: `get users` repeats a read made at users")
+}
