@@ -1,7 +1,9 @@
 // How the report's lines are written.
 
-import roundtrips { Call, analyze }
+import roundtrips { Call, Saving, analyze }
 import ./logs { get, in_turn }
+import ./plain { fixes_behind }
+import ./random_logs { on_random_reports }
 
 fn at(site: Str, call: Call) -> Call { Call { ..call, site } }
 
@@ -60,4 +62,29 @@ test "a line for reuse has no number, however many reads it repeats" {
   log = [1, 2, 1, 2].map(id => get("users", "user:{id}"))
   expect "{analyze(in_turn(log))}".lines()
     .has("  reuse saves 2: `get users` repeats a read made at users")
+}
+
+// What a line should have in parentheses at its end, if it comes from this many fixes.
+fn remark(saving: Saving, count: Int) -> Text? {
+  match (saving.fix, saving.access) {
+    (:reuse, _) => none
+    (:batch, :write) if count == 1 => "writes)"
+    _ if count == 1 => none
+    (:batch, :write) => "writes, {count} separate batches)"
+    (:batch, :read) => "{count} separate batches)"
+    (:overlap, _) => "{count} separate overlaps)"
+  }
+}
+
+test "each line ends with the number of batches or overlaps behind it, if there are several" (
+  seed: u64,
+) {
+  on_random_reports(seed, report => {
+    expected = report.sites().flat_map(site => site.savings.map(saving => {
+      remark(saving, fixes_behind(report, site.name, saving).size)
+    }))
+
+    lines = "{report}".lines().filter(line => line.starts_with("  ")).map(line => "{line}")
+    expect lines.map(line => line.cut('(').1.map(rest => "{rest}")) == expected
+  })
 }

@@ -1,7 +1,7 @@
 // Slow, plain versions of the rules. They work from the calls' times and compare every pair, and
 // share no code with the package.
 
-import roundtrips { Call, Finding, Fix, Report }
+import roundtrips { Call, Finding, Fix, Report, Saving }
 
 pub fn is_before(calls: [Call], a: Int, b: Int) -> Bool {
   a < b and calls[a].finish <= calls[b].start
@@ -135,4 +135,12 @@ pub fn our_calls(report: Report) -> List<Call> {
 
 pub fn with_fix(report: Report, fix: Fix) -> List<Finding> {
   report.findings.filter(f => f.fix == fix)
+}
+
+// The findings that a line's round trips come from.
+pub fn fixes_behind(report: Report, site: Str, saving: Saving) -> List<Finding> {
+  with_fix(report, saving.fix).filter(finding => finding.saved.any(at => {
+    call = report.calls[at]
+    call.site == site and call.shape == saving.shape and call.access == saving.access
+  }))
 }
