@@ -14,7 +14,7 @@ None.
 8. If no call is left out, the report is the same as with no list of sites.
 9. In a log that's recorded as README.md says, no call is moved or reused across a lock or an unlock.
 10. In such a log, no child's write is moved ahead of its parent's insert or across its deletion.
-11. A line never names a source that supplied no item.
+11. A line never shows several batches or overlaps as one, or names a source that supplied no item.
 
 ## Other rules
 The owner has decided these:
@@ -45,4 +45,4 @@ These follow from the spec, or fill its gaps:
 - Reads that could start with any of several are told to start with the first of those to end, preferring one that isn't amid a batch.
 - A line's sources are in the order that the log first passes their items, even if its batches interleave. Within a call, the order is that of its arguments.
 - Every call of a batch may pass an argument in a different place, or more than once, and it still isn't an item.
-- An overlap's saving is counted at the site of each call that waited. If several shared a wait, it's counted at the first, which names the others' sites.
+- An overlap's saving is counted at the site of each call that waited. If several shared a wait, it's counted at the first, which names the others' sites. An overlap counts as one fix on each line that it saves a round trip on, and on no other.

@@ -18,6 +18,8 @@ pub data Saving {
   access: Access = :read,
   shape: Text,
   round_trips: Size,
+  // How many separate batches or overlaps the round trips come from. It's always 1 for a reuse.
+  fix_count: Size = 1,
   // Where the original read was made for a reuse, where the items came from for a batch, and
   // the calls to start with for an overlap, including any that have to move along with this one.
   related_sites: Set<Text>,
@@ -107,6 +109,9 @@ fn add_up_savings(
   var savings = Map<(Text, Text, Fix, Access), Saving>()
   for done, finding in findings {
     (fix, access) = (finding.fix, finding.access)
+
+    // An overlap may save round trips on several lines, and counts as one fix on each.
+    var lines = Set<(Str, Str)>()
     for index, position in finding.saved {
       invariant every name: Text {
         saved_at(savings.entry_list(), name)
@@ -122,6 +127,8 @@ fn add_up_savings(
         related_sites: Set(),
       })
 
+      is_another_fix = fix is not :reuse and lines.add((call.site, call.shape))
+      if is_another_fix and saving.round_trips > 0 { saving.fix_count += 1 }
       saving.round_trips += 1
       for at in related_calls(finding, index) { saving.related_sites.add(calls[at].site) }
     }
@@ -175,7 +182,14 @@ Saving is Shown {
       :overlap => "could start together with {related}"
     }
 
-    suffix = if @access is :write { " (writes)" } else { "" }
+    var remarks = List<Text>()
+    if @access is :write { remarks.push("writes") }
+    if @fix_count > 1 {
+      fixes = if @fix is :batch { "batches" } else { "overlaps" }
+      remarks.push("{@fix_count.with_commas()} separate {fixes}")
+    }
+
+    suffix = if remarks.is_empty() { "" } else { " ({remarks.join(", ")})" }
     "{@fix.name} saves {@round_trips}: `{@shape}` {reason}{suffix}"
   }
 }

@@ -1,6 +1,6 @@
 import roundtrips { Call, Finding, Report, Saving, Site, analyze }
 import ./logs { during, get, in_turn }
-import ./plain { our_calls }
+import ./plain { fixes_behind, our_calls }
 import ./random_logs { on_random_reports }
 
 fn page() -> List<Call> {
@@ -139,6 +139,10 @@ fn savings_at(report: Report, name: Str) -> List<Saving> {
 
       savings[index].related_sites.extend(related)
     }
+  }
+
+  for edit saving in savings {
+    if saving.fix is not :reuse { saving.fix_count = fixes_behind(report, name, saving).size }
   }
 
   savings
