@@ -1,6 +1,6 @@
 // How the text shows a shape or a site that has line breaks.
 
-import roundtrips { Call, analyze }
+import roundtrips { Budget, Call, OverBudget, analyze }
 import ./logs { get, in_turn }
 
 fn fetch(shape: Str, key: Str) -> Call { Call { ..get("users", key), site: "page:2", shape } }
@@ -37,4 +37,55 @@ test "shapes that are shown alike are still different" {
   report = analyze(log)
   expect report.findings.map(finding => finding.fix) == [:overlap]
   expect report.sites()[0].savings.map(saving => saving.shape) == ["get user", "get\r\nuser"]
+}
+
+// A form feed and a no-break space are neither blanks nor line breaks here.
+table Piece   | text: Str {
+  space       | " "
+  tab         | "\t"
+  line_feed   | "\n"
+  line_return | "\r"
+  word        | "é"
+  form_feed   | "\u{c}"
+  hard_space  | "\u{a0}"
+}
+
+fn spell(pieces: [Piece]) -> Text { pieces.map(piece => piece.text).join("") }
+
+// Splits the pieces into runs, and goes through those one at a time.
+fn as_shown(pieces: [Piece]) -> Text {
+  runs = pieces.chunks_by(piece => piece is :space | :tab | :line_feed | :line_return).list()
+  var shown = ""
+  for index, run in runs {
+    if not run.any(piece => piece is :line_feed | :line_return) {
+      shown.add(spell(run))
+    } else if 0 < index < runs.size - 1 {
+      shown.add(" ")
+    }
+  }
+
+  shown
+}
+
+// What a test prints for a log that has each kind of line, with this name in each place for one.
+fn text_of_failure(name: Str) -> Text {
+  list = Call { ..get("posts", "", "a b"), site: name }
+  fetches = ["a", "b", "a"].map(key => Call { ..fetch(name, key), site: name })
+  log = in_turn([list, Call { ..get("ads"), shape: name }] + fetches)
+  report = analyze(log) catch e { panic("{e}") }
+  report.check(Budget { max_calls: 5, max_calls_per_site: 3 }) catch OverBudget(e) { return "{e}" }
+  panic("one site makes four calls")
+}
+
+test "no shape or site adds a line to the text, wherever it's shown" (pieces: List<Piece>) {
+  shown = as_shown(pieces)
+  expect text_of_failure(spell(pieces)) == """
+    over budget: 4 calls at {shown}, and the limit is 3
+    5 calls, 3 round trips to save
+    {shown}: 4 calls
+      batch saves 1: `{shown}` is called for each item from {shown}
+      reuse saves 1: `{shown}` repeats a read made at {shown}
+    ads: 1 call
+      overlap saves 1: `{shown}` could start together with {shown}
+    """
 }
