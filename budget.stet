@@ -1,5 +1,6 @@
 // The limits that a test sets on its calls.
 
+import ./one_line { on_one_line }
 import ./sites { Site }
 
 // A count may equal its limit. A limit that's none isn't checked. Calls that are left out count
@@ -52,7 +53,7 @@ Breach is Shown {
   fn text(self) -> Text {
     amount = match @measure {
       :calls => @count.with_noun("call", "calls")
-      :calls_at(site) => "{@count.with_noun("call", "calls")} at {site}"
+      :calls_at(site) => "{@count.with_noun("call", "calls")} at {on_one_line(site)}"
       :waste => @count.with_noun("wasted round trip", "wasted round trips")
     }
 

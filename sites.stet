@@ -3,6 +3,7 @@
 import ./call { Access, Call }
 import ./findings { Finding, Fix }
 import ./links { Link }
+import ./one_line { on_one_line }
 import ./rules {
   calls_at, count_at, counts_every_site, has_own_waste, is_most_wasteful_first, listed_waste,
   waste_at,
@@ -166,7 +167,7 @@ fn related_calls(finding: Finding, index: Size) -> List<Size> {
 
 Site is Shown {
   fn text(self) -> Text {
-    var text = "{@name}: {@call_count.with_noun("call", "calls")}"
+    var text = "{on_one_line(@name)}: {@call_count.with_noun("call", "calls")}"
     for saving in @savings { text.add("\n  {saving}") }
     text
   }
@@ -174,7 +175,7 @@ Site is Shown {
 
 Saving is Shown {
   fn text(self) -> Text {
-    related = @related_sites.keys().join(", ")
+    related = @related_sites.map(site => on_one_line(site)).join(", ")
     reason = match @fix {
       :reuse => "repeats a read made at {related}"
       :batch if @related_sites.is_empty() => "is called for one item at a time"
@@ -190,6 +191,6 @@ Saving is Shown {
     }
 
     suffix = if remarks.is_empty() { "" } else { " ({remarks.join(", ")})" }
-    "{@fix.name} saves {@round_trips}: `{@shape}` {reason}{suffix}"
+    "{@fix.name} saves {@round_trips}: `{on_one_line(@shape)}` {reason}{suffix}"
   }
 }
