@@ -187,7 +187,7 @@ A `Budget` has `max_calls`, and may have `max_calls_per_site` and `max_waste`. S
 A million calls take one to four seconds, even if each names a row or a thousand sites are left out, and up to seven if each has its own site.
 
 ## What's proved
-These hold for every report. The claims are in [roundtrips.stet](roundtrips.stet) and [proved.stet](proved.stet), and their terms are in [rules.stet](rules.stet). They're about a report's findings, links and counts. Its text, and the sites that a line of advice names, are only tested.
+These hold for every report. The claims are in [roundtrips.stet](roundtrips.stet) and [proved.stet](proved.stet), and their terms are in [rules.stet](rules.stet). They're about the values in a report and its `sites()`. Its text is only tested.
 
 A call *needs* an earlier one that returned one of its arguments, or that touched the same data if either is a write. *Earlier* goes by start time, and then by the log's order.
 
@@ -209,6 +209,9 @@ To make the fixes, you may have to move other calls too. That includes writes to
 - No call is in two findings, or is counted twice in one. `waste()` is the total of the findings' savings.
 - `sites()` lists each site once if it made a call and isn't left out. Each has its own number of calls and its own total of waste, and the most wasteful come first.
 - `check` passes exactly when the number of calls, the waste that was found and the number of calls at each site are within their limits. Calls that are left out aren't counted.
+
+**A saving doesn't mislead.**
+- Each of a batch saving's `related_sites` supplied an item to one of that saving's batches. That is, some call of the batch has an argument that's linked to that site, and that not all of the batch's calls pass. That none is missing, their order, and the sites of a reuse or an overlap are only tested.
 
 **Only the listed sites are left out.**
 - A call is left out exactly when its site is listed. `left_out_count()` is the number of those calls, and `call_count()` is the number of the rest.

@@ -2,7 +2,7 @@
 // the code that they judge.
 
 import ./budget { Budget }
-import ./call { Call, Row }
+import ./call { Access, Call, Row }
 import ./findings { Finding }
 import ./links { Link }
 import ./sites { Saving, Site }
@@ -405,7 +405,29 @@ pub spec fn has_item_from(
     }
 }
 
-// Whether each site that a batch's line names supplied an item to one of that line's batches.
+// Whether the source supplied an item to one of the batches of this site, shape and access.
+pub spec fn supplied_an_item(
+  calls: [Call],
+  links: [List<Link>],
+  findings: [Finding],
+  site: Text,
+  shape: Text,
+  access: Access,
+  source: Text,
+) -> Bool {
+  opaque
+
+  any position in 0..calls.size {
+    any supplier in 0..calls.size {
+      calls[position].site == site
+        and calls[position].shape == shape
+        and calls[position].access == access
+        and calls[supplier].site == source
+        and any batch in findings { has_item_from(calls, links, batch, position, supplier) }
+    }
+  }
+}
+
 pub spec fn names_only_sources(
   calls: [Call],
   links: [List<Link>],
@@ -414,17 +436,7 @@ pub spec fn names_only_sources(
   saving: Saving,
 ) -> Bool {
   saving.fix is not :batch or every source in saving.related_sites {
-    any batch in findings {
-      any position in 0..calls.size {
-        any supplier in 0..calls.size {
-          has_item_from(calls, links, batch, position, supplier)
-            and calls[position].site == site
-            and calls[position].shape == saving.shape
-            and calls[position].access == saving.access
-            and calls[supplier].site == source
-        }
-      }
-    }
+    supplied_an_item(calls, links, findings, site, saving.shape, saving.access, source)
   }
 }
 

@@ -6,7 +6,7 @@ import ./links { Link }
 import ./one_line { on_one_line }
 import ./rules {
   calls_at, count_at, counts_every_site, has_own_waste, is_most_wasteful_first, listed_waste,
-  waste_at,
+  names_only_sources, waste_at,
 }
 import ./sources { find_sources }
 
@@ -42,14 +42,18 @@ pub fn tally_sites(
   claim counts_every_site(calls, left_out, result)
   claim every site in result { has_own_waste(calls, findings, site) }
   claim is_most_wasteful_first(result)
+  claim every site in result { has_true_lines(calls, links, findings, site) }
 
   var sites = count_calls(calls, left_out)
-  savings = add_up_savings(calls, links, findings)
+  var savings = add_up_savings(calls, findings)
+  add_sources(calls, links, findings, edit savings)
   for (name, _, _, _), saving in savings {
     invariant are_counted(calls, left_out, sites)
     invariant every key, site in sites {
       listed_waste(site) + saved_at(_rest.entry_list(), key) == saved_at(savings.entry_list(), key)
     }
+
+    invariant every _, site in sites { has_true_lines(calls, links, findings, site) }
 
     edit site = sites.get(name) else panic("each saved call is in the log, and isn't left out")
     site.savings.push(saving)
@@ -57,6 +61,7 @@ pub fn tally_sites(
 
   var ranked = sites.values()
   prove counts_every_site(calls, left_out, ranked)
+  prove every site in ranked { has_true_lines(calls, links, findings, site) }
   spec unsorted = ranked
   for edit site in ranked { site.savings.sort_by(saving => -saving.round_trips) }
   prove ranked.size == unsorted.size and every i in 0..ranked.size {
@@ -64,8 +69,20 @@ pub fn tally_sites(
   }
 
   prove counts_every_site(calls, left_out, ranked)
+  prove every site in ranked { has_true_lines(calls, links, findings, site) }
   ranked.sort_by(site => -site.waste())
   ranked
+}
+
+spec fn has_true_lines(
+  calls: [Call],
+  links: [List<Link>],
+  findings: [Finding],
+  site: Site,
+) -> Bool {
+  every saving in site.savings {
+    names_only_sources(calls, links, findings, site.name, saving)
+  }
 }
 
 // Returns the sites in the order of their first calls, with no savings yet.
@@ -97,17 +114,18 @@ spec fn are_counted(calls: [Call], left_out: Set<Text>, sites: Map<Text, Site>) 
     }
 }
 
-// Returns the saving for each site, shape, fix and access.
-fn add_up_savings(
-  calls: [Call],
-  links: [List<Link>],
-  findings: [Finding],
-) -> Map<(Text, Text, Fix, Access), Saving> {
+// A line of the report is for one site, shape, fix and access.
+type Line = (Text, Text, Fix, Access)
+
+// Returns the saving on each line. A batch's has no related sites yet.
+fn add_up_savings(calls: [Call], findings: [Finding]) -> Map<Line, Saving> {
   claim every name: Text {
     saved_at(result.entry_list(), name) == waste_at(calls, findings, name)
   }
 
-  var savings = Map<(Text, Text, Fix, Access), Saving>()
+  claim every line, saving in result { is_for(saving, line) and has_no_sources(saving) }
+
+  var savings = Map<Line, Saving>()
   for done, finding in findings {
     (fix, access) = (finding.fix, finding.access)
 
@@ -118,6 +136,8 @@ fn add_up_savings(
         saved_at(savings.entry_list(), name)
           == waste_at(calls, findings[..done], name) + count_at(calls, finding.saved[..index], name)
       }
+
+      invariant every line, saving in savings { is_for(saving, line) and has_no_sources(saving) }
 
       call = calls[position]
       edit saving = savings.get_or_insert_by((call.site, call.shape, fix, access), () => Saving {
@@ -131,38 +151,61 @@ fn add_up_savings(
       is_another_fix = fix is not :reuse and lines.add((call.site, call.shape))
       if is_another_fix and saving.round_trips > 0 { saving.fix_count += 1 }
       saving.round_trips += 1
-      for at in related_calls(finding, index) { saving.related_sites.add(calls[at].site) }
+      if fix is not :batch {
+        for at in related_calls(finding, index) { saving.related_sites.add(calls[at].site) }
+      }
     }
-  }
-
-  // A line's batches may interleave, so their sources are added together, in order of first use.
-  for source in find_sources(calls, links, findings) {
-    call = calls[source.position]
-    edit saving = savings.get((call.site, call.shape, :batch, call.access))
-      else panic("each batch saves a call of its own site, shape and access")
-    saving.related_sites.add(calls[source.supplier].site)
   }
 
   savings
 }
 
-spec fn saved_at(savings: [MapEntry<(Text, Text, Fix, Access), Saving>], site: Text) -> Int {
+// A line's batches may interleave, so their sources are added together, in order of first use.
+fn add_sources(
+  calls: [Call],
+  links: [List<Link>],
+  findings: [Finding],
+  edit savings: Map<Line, Saving>,
+) {
+  proved require every line, saving in savings { is_for(saving, line) and has_no_sources(saving) }
+  claim every line, saving in savings { names_only_sources(calls, links, findings, line.0, saving) }
+  claim every name: Text {
+    saved_at(savings.entry_list(), name) == saved_at((old savings).entry_list(), name)
+  }
+
+  for source in find_sources(calls, links, findings) {
+    invariant every line, saving in savings {
+      is_for(saving, line) and names_only_sources(calls, links, findings, line.0, saving)
+    }
+
+    call = calls[source.position]
+    edit saving = savings.get((call.site, call.shape, :batch, call.access))
+      else panic("each batch saves a call of its own site, shape and access")
+    saving.related_sites.add(calls[source.supplier].site)
+  }
+}
+
+spec fn is_for(saving: Saving, line: Line) -> Bool {
+  saving.shape == line.1 and saving.fix == line.2 and saving.access == line.3
+}
+
+spec fn has_no_sources(saving: Saving) -> Bool {
+  saving.fix is not :batch or saving.related_sites.is_empty()
+}
+
+spec fn saved_at(savings: [MapEntry<Line, Saving>], site: Text) -> Int {
   savings.sum(entry => if entry.key.0 == site { entry.value.round_trips } else { 0 })
 }
 
-// The calls to look at for one of a finding's saved calls, which is given by its index.
+// The calls to look at for one of a reuse's or an overlap's saved calls, given by its index.
 fn related_calls(finding: Finding, index: Size) -> List<Size> {
-  match finding.fix {
-    :reuse => [finding.anchor]
-    :batch => []  // Its sources belong to the whole batch, and not to one saved call.
-    :overlap => {
-      // The calls up to the next saved one shared this one's wait.
-      next_saved = finding.saved.get(index + 1) else Int.max_value()
-      from = finding.calls.partition_point(at => at <= finding.saved[index])
-      to = finding.calls.partition_point(at => at < next_saved)
-      [finding.anchor] + finding.calls[from..to]
-    }
-  }
+  if finding.fix is :reuse { return [finding.anchor] }
+
+  // The calls up to the next saved one shared this one's wait.
+  next_saved = finding.saved.get(index + 1) else Int.max_value()
+  from = finding.calls.partition_point(at => at <= finding.saved[index])
+  to = finding.calls.partition_point(at => at < next_saved)
+  [finding.anchor] + finding.calls[from..to]
 }
 
 Site is Shown {

@@ -4,12 +4,19 @@
 import ./call { Call }
 import ./findings { Finding }
 import ./links { Link }
+import ./rules { has_item_from, is_item }
 
 // The call at this position is in a batch, and took an item from the supplier's result.
 pub data Source { position: Size, supplier: Size }
 
 // Returns each batch's first use of each site that supplied it an item, in the log's order.
 pub fn find_sources(calls: [Call], links: [List<Link>], findings: [Finding]) -> List<Source> {
+  claim every source in result {
+    any batch in findings {
+      has_item_from(calls, links, batch, source.position, source.supplier)
+    }
+  }
+
   var sources = List<Source>()
   for finding in findings {
     if finding.fix is not :batch { continue }
@@ -18,8 +25,8 @@ pub fn find_sources(calls: [Call], links: [List<Link>], findings: [Finding]) -> 
     var sites = Set<Str>()
     for position in finding.calls {
       for link in links[position] {
-        is_item = runs.get(link.key) != finding.calls.size
-        if is_item and sites.add(calls[link.supplier].site) {
+        is_shared = runs.get(link.key) == finding.calls.size
+        if not is_shared and sites.add(calls[link.supplier].site) {
           sources.push(Source { position, supplier: link.supplier })
         }
       }
@@ -31,10 +38,21 @@ pub fn find_sources(calls: [Call], links: [List<Link>], findings: [Finding]) -> 
 
 // For each argument of a batch's first call, counts the calls that pass it before one doesn't.
 fn count_runs(calls: [Call], batch: [Size]) -> Map<Str, Size> {
+  claim every key: Text { result.get(key) == batch.size or is_item(calls, batch, key) }
+
   var runs = Map<Str, Size>()
   for key in calls[batch[0]].arguments { runs[key] = 1 }
   for index in 1..batch.size {
-    for key in calls[batch[index]].arguments {
+    invariant every key: Text { runs.get(key) == index or is_item(calls, batch, key) }
+
+    arguments = calls[batch[index]].arguments
+    for at, key in arguments {
+      invariant every other: Text {
+        is_item(calls, batch, other)
+          or runs.get(other) == index + 1
+          or (runs.get(other) == index and not arguments[..at].has(other))
+      }
+
       if edit runs.get(key) is some(run) and run == index { run += 1 }
     }
   }
