@@ -211,6 +211,7 @@ To make the fixes, you may have to move other calls too. That includes writes to
 - `check` passes exactly when the number of calls, the waste that was found and the number of calls at each site are within their limits. Calls that are left out aren't counted.
 
 **A saving doesn't mislead.**
+- The `fix_count` of a batch's or an overlap's saving is the number of findings that its round trips come from.
 - Each of a batch saving's `related_sites` supplied an item to one of that saving's batches. That is, some call of the batch has an argument that's linked to that site, and that not all of the batch's calls pass. That none is missing, their order, and the sites of a reuse or an overlap are only tested.
 
 **Only the listed sites are left out.**

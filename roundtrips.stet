@@ -255,6 +255,11 @@ pub fn Report.sites(self) -> List<Site> {
   claim every site in result { rules.has_own_waste(@calls, @findings, site) }
   claim rules.is_most_wasteful_first(result)
 
+  // A line never has several batches or overlaps as one.
+  claim every site in result {
+    every saving in site.savings { rules.counts_its_fixes(@calls, @findings, site.name, saving) }
+  }
+
   // A batch's line never names a source that supplied none of its items.
   claim every site in result {
     every saving in site.savings {

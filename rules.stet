@@ -3,7 +3,7 @@
 
 import ./budget { Budget }
 import ./call { Access, Call, Row }
-import ./findings { Finding }
+import ./findings { Finding, Fix }
 import ./links { Link }
 import ./sites { Saving, Site }
 
@@ -380,6 +380,41 @@ pub spec fn listed_waste(site: Site) -> Int { site.savings.sum(saving => saving.
 
 pub spec fn has_own_waste(calls: [Call], findings: [Finding], site: Site) -> Bool {
   listed_waste(site) == waste_at(calls, findings, site.name)
+}
+
+// Whether any of these calls has this site and shape.
+pub spec fn has_call_like(calls: [Call], positions: [Size], site: Text, shape: Text) -> Bool {
+  any position in positions {
+    position < calls.size and calls[position].site == site and calls[position].shape == shape
+  }
+}
+
+// How many findings of one fix and access save a round trip at this site, on this shape of call.
+pub spec fn fixes_at(
+  calls: [Call],
+  findings: [Finding],
+  site: Text,
+  shape: Text,
+  fix: Fix,
+  access: Access,
+) -> Int {
+  findings.count(finding => {
+    finding.fix == fix
+      and finding.access == access
+      and has_call_like(calls, finding.saved, site, shape)
+  })
+}
+
+pub spec fn counts_its_fixes(
+  calls: [Call],
+  findings: [Finding],
+  site: Text,
+  saving: Saving,
+) -> Bool {
+  saving.fix_count == match saving.fix {
+    :reuse => 1
+    :batch | :overlap => fixes_at(calls, findings, site, saving.shape, saving.fix, saving.access)
+  }
 }
 
 // An argument that every call of a batch passes isn't one of its items.

@@ -6,7 +6,7 @@ import ./links { Link }
 import ./one_line { on_one_line }
 import ./rules {
   calls_at, count_at, counts_every_site, has_own_waste, is_most_wasteful_first, listed_waste,
-  names_only_sources, waste_at,
+  counts_its_fixes, fixes_at, has_call_like, names_only_sources, waste_at,
 }
 import ./sources { find_sources }
 
@@ -81,7 +81,8 @@ spec fn has_true_lines(
   site: Site,
 ) -> Bool {
   every saving in site.savings {
-    names_only_sources(calls, links, findings, site.name, saving)
+    counts_its_fixes(calls, findings, site.name, saving)
+      and names_only_sources(calls, links, findings, site.name, saving)
   }
 }
 
@@ -124,9 +125,16 @@ fn add_up_savings(calls: [Call], findings: [Finding]) -> Map<Line, Saving> {
   }
 
   claim every line, saving in result { is_for(saving, line) and has_no_sources(saving) }
+  claim every line, saving in result { counts_its_fixes(calls, findings, line.0, saving) }
 
   var savings = Map<Line, Saving>()
   for done, finding in findings {
+    invariant every line: Line {
+      if line.2 is not :reuse {
+        fixes_on(savings, line) == fixes_at(calls, findings[..done], line.0, line.1, line.2, line.3)
+      }
+    }
+
     (fix, access) = (finding.fix, finding.access)
 
     // An overlap may save round trips on several lines, and counts as one fix on each.
@@ -138,6 +146,26 @@ fn add_up_savings(calls: [Call], findings: [Finding]) -> Map<Line, Saving> {
       }
 
       invariant every line, saving in savings { is_for(saving, line) and has_no_sources(saving) }
+      invariant every _, saving in savings {
+        saving.round_trips > 0 and (saving.fix is not :reuse or saving.fix_count == 1)
+      }
+
+      invariant every line: Line {
+        if line.2 is not :reuse {
+          is_met = line.2 == fix
+            and line.3 == access
+            and has_call_like(calls, finding.saved[..index], line.0, line.1)
+          fixes_on(savings, line)
+            == fixes_at(calls, findings[..done], line.0, line.1, line.2, line.3)
+              + if is_met { 1 } else { 0 }
+        }
+      }
+
+      invariant fix is :reuse or every site: Text {
+        every shape: Text {
+          lines.has((site, shape)) == has_call_like(calls, finding.saved[..index], site, shape)
+        }
+      }
 
       call = calls[position]
       edit saving = savings.get_or_insert_by((call.site, call.shape, fix, access), () => Saving {
@@ -169,6 +197,12 @@ fn add_sources(
 ) {
   proved require every line, saving in savings { is_for(saving, line) and has_no_sources(saving) }
   claim every line, saving in savings { names_only_sources(calls, links, findings, line.0, saving) }
+  claim every line, saving in savings {
+    is_for(saving, line)
+      and (old savings).get(line) is some(was)
+      and saving.fix_count == was.fix_count
+  }
+
   claim every name: Text {
     saved_at(savings.entry_list(), name) == saved_at((old savings).entry_list(), name)
   }
@@ -187,6 +221,10 @@ fn add_sources(
 
 spec fn is_for(saving: Saving, line: Line) -> Bool {
   saving.shape == line.1 and saving.fix == line.2 and saving.access == line.3
+}
+
+spec fn fixes_on(savings: Map<Line, Saving>, line: Line) -> Int {
+  if savings.get(line) is some(saving) { saving.fix_count } else { 0 }
 }
 
 spec fn has_no_sources(saving: Saving) -> Bool {
