@@ -198,6 +198,7 @@ A call *needs* an earlier one that returned one of its arguments, or that touche
 - A read is only told to start with another if all that it directly needs had finished when that one started.
 - A read gets no fix if it ran at the same time as a write to its data.
 - A write's only fix is a batch, and only if it's marked and no other call to its data ran at the same time.
+- No fix reaches across a lock or an unlock that's recorded as an unmarked write with no tables. A fix's calls, and any read that they reuse, were all over before it began or all began after it was over.
 - All of the fixes can be made together, with each batch and each overlap as one step. Every call then still comes after all that it needs, and a reused result arrives in time. Every write is made exactly once, each row gets its writes in the same order, and every read sees the same writes as before.
 
 To make the fixes, you may have to move other calls too. That includes writes to different rows, and calls that are left out, which you may not be able to move.

@@ -101,6 +101,11 @@ pub fn analyze(log: [Call], leave_out: [Text] = []) -> Report
     }
   }
 
+  // No fix reaches across a lock or an unlock.
+  claim if succeeds {
+    every finding in result.findings { rules.crosses_no_lock(result.calls, finding) }
+  }
+
   // No write is dropped.
   claim if succeeds {
     every position, entry in result.calls {

@@ -120,6 +120,23 @@ pub spec fn rows_were_unchanged(calls: [Call], original: Int, repeat: Int) -> Bo
   }
 }
 
+// This is how README.md says to record a call that takes or releases a lock.
+pub spec fn is_lock(call: Call) -> Bool {
+  call.access is :write and not call.is_batchable and call.tables.size == 0
+}
+
+// Whether each lock was over before all of a finding's calls and its anchor, or began after them.
+pub spec fn crosses_no_lock(calls: [Call], finding: Finding) -> Bool {
+  every lock, call in calls {
+    if is_lock(call) {
+      every position in finding.calls {
+        (is_before(calls, lock, finding.anchor) and is_before(calls, lock, position))
+          or (is_before(calls, finding.anchor, lock) and is_before(calls, position, lock))
+      }
+    }
+  }
+}
+
 // Only a reuse drops a call. A batch or an overlap still fetches what each of its calls did.
 pub spec fn is_still_made(findings: [Finding], position: Size) -> Bool {
   every finding in findings {
