@@ -165,7 +165,7 @@ Wrap your backend's client, and make a `Call` for each call of one page, request
 | `:overlap` | Other independent reads that were made one after another | One for each wait, though the backend gets as many calls. Calls that were started together share a wait, so they all have to be able to move |
 
 A site has one line for each fix, shape and access.
-- **A line may stand for several fixes,** which can't be made as one. If its round trips come from more than one batch or overlap, it ends with their number, as in `(3 separate batches)`, `(writes, 2 separate batches)` or `(2 separate overlaps)`. A program gets that number in a saving's `fix_count`, which is always 1 for a reuse.
+- **A line may stand for several fixes,** which are made separately. If its round trips come from more than one batch or overlap, it ends with their number, as in `(3 separate batches)`, `(writes, 2 separate batches)` or `(2 separate overlaps)`. A program gets that number in a saving's `fix_count`, which is always 1 for a reuse.
 - **A batch's line names the sites that first returned its items,** in order of first use, or says "one item at a time" if there are none. An argument that every call of a batch passes, such as a tenant's id, isn't one of its items. Each of a line's batches is judged by itself. A program gets the same sites in a saving's `related_sites`.
 - **A shape is shown on one line,** and so is a site. Each run of spaces, tabs and line breaks (LF or CR) that holds a line break is shown as one space, or as nothing at either end. They're still compared exactly, so two lines may look alike, and a program gets them as they were given.
 

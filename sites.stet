@@ -5,8 +5,8 @@ import ./findings { Finding, Fix }
 import ./links { Link }
 import ./one_line { on_one_line }
 import ./rules {
-  calls_at, count_at, counts_every_site, has_own_waste, is_most_wasteful_first, listed_waste,
-  counts_its_fixes, fixes_at, has_call_like, names_only_sources, waste_at,
+  calls_at, count_at, counts_every_site, counts_its_fixes, fixes_at, has_call_like, has_own_waste,
+  is_most_wasteful_first, listed_waste, names_only_sources, waste_at,
 }
 import ./sources { find_sources }
 
@@ -56,7 +56,9 @@ pub fn tally_sites(
     invariant every _, site in sites { has_true_lines(calls, links, findings, site) }
 
     edit site = sites.get(name) else panic("each saved call is in the log, and isn't left out")
+    spec waste_before = listed_waste(site)
     site.savings.push(saving)
+    prove listed_waste(site) == waste_before + saving.round_trips
   }
 
   var ranked = sites.values()
@@ -176,8 +178,9 @@ fn add_up_savings(calls: [Call], findings: [Finding]) -> Map<Line, Saving> {
         related_sites: Set(),
       })
 
-      is_another_fix = fix is not :reuse and lines.add((call.site, call.shape))
-      if is_another_fix and saving.round_trips > 0 { saving.fix_count += 1 }
+      // A new saving already counts the fix that began it.
+      is_first_on_line = fix is not :reuse and lines.add((call.site, call.shape))
+      if is_first_on_line and saving.round_trips > 0 { saving.fix_count += 1 }
       saving.round_trips += 1
       if fix is not :batch {
         for at in related_calls(finding, index) { saving.related_sites.add(calls[at].site) }
