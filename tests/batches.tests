@@ -1,5 +1,6 @@
 import roundtrips { Call, Finding, analyze }
-import ./logs { during, get, groups, in_turn, put }
+import ./helpers/logs { at, during, get, in_turn, put, shaped }
+import ./helpers/reports { groups }
 
 fn user(id: Int, returned: Str = "") -> Call { get("users", "user:{id}", returned) }
 
@@ -27,11 +28,8 @@ test "a fan-out that runs concurrently is still a fan-out" {
 }
 
 test "a batch has one site, one shape and one list of tables" {
-  other = each(
-    Call { ..user(2), site: "sidebar" },
-    Call { ..user(2), shape: "count users" },
-    Call { ..user(2), tables: ["staff"] },
-  )
+  of_staff = Call { ..user(2), tables: ["staff"] }
+  other = each(at("sidebar", user(2)), shaped("count users", user(2)), of_staff)
 
   expect groups(:batch, in_turn([user(1), other])) == []
 }

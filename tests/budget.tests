@@ -1,7 +1,8 @@
-import roundtrips { Breach, Budget, OverBudget, Report, analyze }
-import ./logs { get, in_turn, put }
-import ./plain { our_calls }
-import ./random_logs { on_random_reports }
+import roundtrips { Breach, Budget, Report, analyze }
+import ./helpers/logs { get, in_turn, put }
+import ./helpers/plain { our_calls }
+import ./helpers/random_logs { on_random_reports }
+import ./helpers/reports { breaches }
 
 // It has 4 calls, of which 2 are at one site and 1 is waste.
 fn report() -> Report {
@@ -13,27 +14,24 @@ fn report() -> Report {
   ]))
 }
 
-fn breaches(budget: Budget) -> List<Breach> {
-  report().check(budget) catch OverBudget(e) { return e.breaches }
-  []
-}
-
 test "a log may use all of its budget" {
-  expect breaches(Budget { max_calls: 4, max_calls_per_site: 2, max_waste: 1 }) == []
-  expect breaches(Budget { max_calls: 4 }) == []
+  expect breaches(report(), Budget { max_calls: 4, max_calls_per_site: 2, max_waste: 1 }) == []
+  expect breaches(report(), Budget { max_calls: 4 }) == []
   analyze([]).check(Budget { max_calls: 0, max_calls_per_site: 0, max_waste: 0 })
 }
 
 test "each limit is checked by itself" {
-  expect breaches(Budget { max_calls: 3 }) == [Breach { measure: :calls, count: 4, limit: 3 }]
-  expect breaches(Budget { max_calls: 4, max_waste: 0 })
+  expect breaches(report(), Budget { max_calls: 3 })
+    == [Breach { measure: :calls, count: 4, limit: 3 }]
+  expect breaches(report(), Budget { max_calls: 4, max_waste: 0 })
     == [Breach { measure: :waste, count: 1, limit: 0 }]
-  expect breaches(Budget { max_calls: 4, max_calls_per_site: 1 })
+  expect breaches(report(), Budget { max_calls: 4, max_calls_per_site: 1 })
     == [Breach { measure: :calls_at("users"), count: 2, limit: 1 }]
 }
 
 test "a site with no waste is held to its limit too" {
-  expect breaches(Budget { max_calls: 4, max_calls_per_site: 0 }).map(breach => breach.measure)
+  expect breaches(report(), Budget { max_calls: 4, max_calls_per_site: 0 })
+      .map(breach => breach.measure)
     == [:calls_at("users"), :calls_at("posts"), :calls_at("audit")]
 }
 
@@ -57,11 +55,7 @@ test "a log is held to the count at each of its sites" (seed: u64) {
   on_random_reports(seed, report => {
     calls = our_calls(report)
     limit = calls.size / 3
-    var found = List<Breach>()
-    report.check(Budget { max_calls: calls.size, max_calls_per_site: limit }) catch OverBudget(e) {
-      found = e.breaches
-    }
-
+    found = breaches(report, Budget { max_calls: calls.size, max_calls_per_site: limit })
     expected = Set.of(calls.map(call => call.site))
       .map(site => Breach {
         measure: :calls_at(site),

@@ -3,9 +3,10 @@
 
 import random
 import roundtrips { Call, Report, Row, analyze }
-import ./logs { during, get, in_turn, put }
-import ./plain { needs_directly, positions, with_fix, writes_data_of }
-import ./random_logs { analyze_like, on_random_reports }
+import ./helpers/logs { during, get, in_turn, put }
+import ./helpers/plain { needs_directly, positions, with_fix, writes_data_of }
+import ./helpers/random_logs { on_random_reports }
+import ./helpers/reports { analyze_like }
 
 // One thing that the fixed program does. It sends its calls together, unless it reuses a result.
 data Step { calls: List<Size>, reused: Size? = none }

@@ -1,17 +1,18 @@
 import random
 import roundtrips { Call, analyze }
 import ./fixes { steps_once_fixed }
-import ./logs { get, groups, in_turn, marked, naming, put }
+import ./helpers/logs { at, get, in_turn, marked, naming, put, shaped }
+import ./helpers/reports { groups }
 
 // These record the writes to orders and their items as README.md says.
 
 fn insert_order(id: Int) -> Call {
-  Call { ..naming("orders/{id}", put("orders", "", "order:{id}")), site: "order:1" }
+  at("order:1", naming("orders/{id}", put("orders", "", "order:{id}")))
 }
 
 fn add_item(id: Int, order: Int) -> Call {
   insert = marked(naming("items/{id}", put("items", "order:{order}")))
-  Call { ..insert, site: "order:2", shape: "add item" }
+  at("order:2", shaped("add item", insert))
 }
 
 fn delete_order(id: Int) -> Call {

@@ -1,17 +1,14 @@
-import roundtrips {
-  Breach, Budget, Call, Finding, FinishedBeforeStart, OverBudget, Report, UnlistedTable, analyze,
-}
-import ./logs { during, get, in_turn, marked, naming, put }
-import ./random_logs { on_random_logs }
-
-fn at(site: Str, call: Call) -> Call { Call { ..call, site } }
+import roundtrips { Breach, Budget, Call, Finding, FinishedBeforeStart, UnlistedTable, analyze }
+import ./helpers/logs { at, during, get, in_turn, marked, naming, put, put_anything, shaped }
+import ./helpers/random_logs { on_random_logs }
+import ./helpers/reports { breaches, examine }
 
 fn session() -> Call { at("session:1", get("sessions")) }
 
 // Lists three users and gets each, and then the framework loads the session three times.
 fn page() -> List<Call> {
-  posts = at("page:1", Call { ..get("posts", "", "user:1 user:2 user:3"), shape: "list posts" })
-  users = [1, 2, 3].map(id => at("page:2", Call { ..get("users", "user:{id}"), shape: "get user" }))
+  posts = at("page:1", shaped("list posts", get("posts", "", "user:1 user:2 user:3")))
+  users = [1, 2, 3].map(id => at("page:2", shaped("get user", get("users", "user:{id}"))))
   in_turn([posts] + users + [session(), session(), session()])
 }
 
@@ -21,7 +18,7 @@ fn audit_rows() -> List<Call> {
 
 // Makes the same read at each of these sites in turn.
 fn reads_of_one_user(sites: [Text]) -> List<Call> {
-  read = Call { ..naming("users/7", get("users")), shape: "get user" }
+  read = shaped("get user", naming("users/7", get("users")))
   in_turn(sites.map(site => at(site, read)))
 }
 
@@ -84,7 +81,7 @@ test "a read can start with one of ours that ran beside a call that's left out" 
 }
 
 test "a write that's left out still comes between our calls" {
-  write = at("audit:1", each(put("users"), Call { ..put("commit"), tables: [] }))
+  write = at("audit:1", each(put("users"), put_anything("commit")))
   later = each(get("users", "user:1"), get("users", "user:2"), at("sidebar", get("users")))
   expect findings(in_turn([get("users", "user:1"), write, later]), ["audit:1"]) == []
 }
@@ -165,16 +162,12 @@ test "an overlap only names our sites" {
     """
 }
 
-fn breaches(budget: Budget) -> List<Breach> {
-  analyze(page(), ["session:1"]).check(budget) catch OverBudget(e) { return e.breaches }
-  []
-}
-
 test "calls that are left out count toward no limit" {
-  expect breaches(Budget { max_calls: 4, max_calls_per_site: 3, max_waste: 2 }) == []
-  expect breaches(Budget { max_calls: 3 }).map(breach => "{breach}")
+  report = analyze(page(), ["session:1"])
+  expect breaches(report, Budget { max_calls: 4, max_calls_per_site: 3, max_waste: 2 }) == []
+  expect breaches(report, Budget { max_calls: 3 }).map(breach => "{breach}")
     == ["over budget: 4 calls, and the limit is 3"]
-  expect breaches(Budget { max_calls: 4, max_calls_per_site: 2 })
+  expect breaches(report, Budget { max_calls: 4, max_calls_per_site: 2 })
     == [Breach { measure: :calls_at("page:2"), count: 3, limit: 2 }]
 }
 
@@ -183,10 +176,6 @@ test "a log whose calls are all left out passes a budget of nothing" {
   expect "{report}" == "0 calls, 0 round trips to save (50 calls left out)"
   expect report.sites() == [] and report.findings == []
   report.check(Budget { max_calls: 0, max_calls_per_site: 0, max_waste: 0 })
-}
-
-fn examine(log: [Call], leave_out: [Text]) -> Report {
-  analyze(log, leave_out) catch e { panic("{e}") }
 }
 
 test "just the calls at the listed sites are left out, and none of them is in a fix" (seed: u64) {
@@ -221,6 +210,6 @@ test "an upgrade that adds reads of its own between our calls changes nothing fo
       max_waste: before.waste(),
     }
 
-    after.check(budget) catch e { panic("{e}") }
+    expect breaches(after, budget) == []
   })
 }

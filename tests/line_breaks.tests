@@ -1,9 +1,10 @@
 // How the text shows a shape or a site that has line breaks.
 
 import roundtrips { Budget, Call, OverBudget, analyze }
-import ./logs { get, in_turn }
+import ./helpers/logs { at, get, in_turn, shaped }
+import ./helpers/reports { examine }
 
-fn fetch(shape: Str, key: Str) -> Call { Call { ..get("users", key), site: "page:2", shape } }
+fn fetch(shape: Str, key: Str) -> Call { at("page:2", shaped(shape, get("users", key))) }
 
 fn two_fetches(shape: Str) -> List<Call> { in_turn([fetch(shape, "a"), fetch(shape, "b")]) }
 
@@ -69,10 +70,10 @@ fn as_shown(pieces: [Piece]) -> Text {
 
 // What a test prints for a log that has each kind of line, with this name in each place for one.
 fn text_of_failure(name: Str) -> Text {
-  list = Call { ..get("posts", "", "a b"), site: name }
-  fetches = ["a", "b", "a"].map(key => Call { ..fetch(name, key), site: name })
-  log = in_turn([list, Call { ..get("ads"), shape: name }] + fetches)
-  report = analyze(log) catch e { panic("{e}") }
+  list = at(name, get("posts", "", "a b"))
+  fetches = ["a", "b", "a"].map(key => at(name, fetch(name, key)))
+  log = in_turn([list, shaped(name, get("ads"))] + fetches)
+  report = examine(log)
   report.check(Budget { max_calls: 5, max_calls_per_site: 3 }) catch OverBudget(e) { return "{e}" }
   panic("one site makes four calls")
 }

@@ -1,11 +1,9 @@
 // How the report's lines are written.
 
 import roundtrips { Call, Saving, analyze }
-import ./logs { get, in_turn }
-import ./plain { fixes_behind }
-import ./random_logs { on_random_reports }
-
-fn at(site: Str, call: Call) -> Call { Call { ..call, site } }
+import ./helpers/logs { at, get, in_turn, shaped }
+import ./helpers/plain { fixes_behind }
+import ./helpers/random_logs { on_random_reports }
 
 fn last_line(log: [Call]) -> Text {
   text = "{analyze(in_turn(log))}"
@@ -17,11 +15,7 @@ fn two_walks(length: Int) -> List<Call> {
   var log: List<Call> = [at("t:1", get("heads", "", "a1 b1"))]
   for chain in ["a", "b"] {
     for n in 1..=length {
-      log.push(Call {
-        ..get("nodes", "{chain}{n}", "{chain}{n + 1}"),
-        site: "t:2",
-        shape: "get node",
-      })
+      log.push(at("t:2", shaped("get node", get("nodes", "{chain}{n}", "{chain}{n + 1}"))))
     }
   }
 
@@ -48,7 +42,7 @@ test "a line of several overlaps ends with their number" {
 }
 
 test "an overlap is counted once on each line that it saves a round trip on" {
-  same_shape = ["b", "c"].map(name => Call { ..get(name), site: "p:2", shape: "get" })
+  same_shape = ["b", "c"].map(name => at("p:2", shaped("get", get(name))))
   expect "{analyze(in_turn([get("a")] + same_shape + [get("d")]))}" == """
     4 calls, 3 round trips to save
     p:2: 2 calls

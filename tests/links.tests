@@ -1,5 +1,5 @@
 import roundtrips { FinishedBeforeStart, Link, analyze }
-import ./logs { during, get, in_turn, put }
+import ./helpers/logs { during, get, in_turn, put }
 
 test "calls are put in the order that they started, and ties keep their order" {
   log = [during(5, 9, get("b")), during(5, 6, get("c")), during(-3, 20, get("a"))]

@@ -1,19 +1,15 @@
 import random
 import roundtrips { Call, analyze }
 import ./fixes { steps_once_fixed }
-import ./logs { get, groups, in_turn, marked, naming, put }
-import ./random_logs { analyze_like, on_random_reports }
+import ./helpers/logs { at, get, in_turn, marked, naming, put, put_anything }
+import ./helpers/random_logs { on_random_reports }
+import ./helpers/reports { analyze_like, groups }
 
-// A call that takes or releases a lock, recorded as README.md says.
-fn locking(name: Str) -> Call { Call { ..put(name), shape: name, tables: [] } }
+fn locked(calls: [Call]) -> List<Call> { [put_anything("lock")] + calls + [put_anything("unlock")] }
 
-fn locked(calls: [Call]) -> List<Call> { [locking("lock")] + calls + [locking("unlock")] }
+fn read_account(site: Str) -> Call { at(site, naming("accounts/7", get("accounts"))) }
 
-fn read_account(site: Str) -> Call { Call { ..naming("accounts/7", get("accounts")), site } }
-
-fn update_account(id: Int) -> Call {
-  Call { ..naming("accounts/{id}", put("accounts")), site: "update" }
-}
+fn update_account(id: Int) -> Call { at("update", naming("accounts/{id}", put("accounts"))) }
 
 test "a locked read doesn't reuse one from before the lock" {
   log = [read_account("peek")] + locked([read_account("read"), update_account(7)])
@@ -51,7 +47,7 @@ test "a lock that lists tables protects only the data that it touches" {
 fn with_locks(calls: [Call], edit rng: random.Rng) -> List<Call> {
   calls.map(call => {
     if rng.below(8) > 0 { return call }
-    Call { ..locking("lock"), site: call.site, start: call.start, finish: call.finish }
+    Call { ..put_anything("lock"), site: call.site, start: call.start, finish: call.finish }
   })
 }
 

@@ -1,12 +1,13 @@
 // Checks reports on random logs against the plain versions of the rules.
 
 import roundtrips { Access, Call, Fix, Link, Report }
-import ./logs { in_turn }
-import ./plain {
-  all_needs, batchable_writes, last_asked, longest_chains, most_in_turn, new_reads, positions,
-  was_ready, saw_same_data, with_fix, is_before, started_with, is_ours, our_calls,
+import ./helpers/logs { in_turn }
+import ./helpers/plain {
+  all_needs, batchable_writes, is_before, is_ours, last_asked, longest_chains, most_in_turn,
+  new_reads, our_calls, positions, saw_same_data, started_with, was_ready, with_fix,
 }
-import ./random_logs { analyze_like, on_random_reports }
+import ./helpers/random_logs { on_random_reports }
+import ./helpers/reports { analyze_like }
 
 test "the random logs have every kind of finding" {
   var counts = Map<(Fix, Access), Int>()

@@ -1,5 +1,6 @@
 import roundtrips { Call, Finding, analyze }
-import ./logs { during, get, groups, in_turn, put }
+import ./helpers/logs { during, get, in_turn, put }
+import ./helpers/reports { groups }
 
 // The site of each wait that an overlap would save.
 fn waiting_sites(log: [Call]) -> List<Text> {

@@ -1,5 +1,6 @@
 import roundtrips { Call, Finding, analyze }
-import ./logs { during, get, groups, in_turn, put }
+import ./helpers/logs { at, during, get, in_turn, put, put_anything, shaped }
+import ./helpers/reports { groups }
 
 fn user() -> Call { get("users", "user:7", "team:2") }
 
@@ -8,14 +9,14 @@ test "an empty log has no waste" {
 }
 
 test "identical reads can reuse the first, wherever they're made" {
-  report = analyze(in_turn([user(), Call { ..user(), site: "sidebar" }, user()]))
+  report = analyze(in_turn([user(), at("sidebar", user()), user()]))
   expect report.findings == [Finding { fix: :reuse, anchor: 0, calls: [1, 2], saved: [1, 2] }]
   expect report.waste() == 2
 }
 
 test "a read that differs in any way isn't a reread" {
   other = each(
-    Call { ..user(), shape: "count users" },
+    shaped("count users", user()),
     Call { ..user(), tables: ["staff"] },
     Call { ..user(), arguments: ["user:8"] },
     Call { ..user(), returned_keys: ["team:3"] },
@@ -28,7 +29,7 @@ test "a read isn't redundant after a write to its data" {
   write = each(
     put("users", "user:8"),
     Call { ..put("teams"), tables: ["teams", "users"] },
-    Call { ..put("commit"), tables: [] },
+    put_anything("commit"),
   )
 
   expect groups(:reuse, in_turn([user(), write, user(), user()])) == [[3]]

@@ -1,5 +1,6 @@
 import roundtrips { Call, FinishedBeforeStart, UnlistedTable, analyze }
-import ./logs { during, get, groups, in_turn, marked, naming, put }
+import ./helpers/logs { during, get, in_turn, marked, naming, put, put_anything }
+import ./helpers/reports { groups }
 
 test "a call that names a row of a table that it doesn't list is refused" {
   stray = naming("posts/7", each(get("users"), Call { ..get("users"), tables: [] }))
@@ -66,7 +67,7 @@ test "a write may touch all of a table that it lists and names no rows of" {
 
 test "a call that lists no tables may touch any row" {
   anything = Call { ..get("anything"), tables: [] }
-  expect analyze(in_turn([user(7), Call { ..anything, access: :write }, user(7)])).findings == []
+  expect analyze(in_turn([user(7), put_anything("anything"), user(7)])).findings == []
   expect analyze(in_turn([anything, put_user(7), anything])).findings == []
 }
 

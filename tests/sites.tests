@@ -1,7 +1,7 @@
-import roundtrips { Call, Finding, Report, Saving, Site, analyze }
-import ./logs { during, get, in_turn }
-import ./plain { fixes_behind, our_calls }
-import ./random_logs { on_random_reports }
+import roundtrips { Call, Finding, Report, Saving, analyze }
+import ./helpers/logs { at, during, get, in_turn }
+import ./helpers/plain { fixes_behind, our_calls }
+import ./helpers/random_logs { on_random_reports }
 
 fn page() -> List<Call> {
   in_turn([
@@ -11,7 +11,7 @@ fn page() -> List<Call> {
     get("users", "user:2"),
     get("users", "user:1"),
     get("users", "user:2"),
-    Call { ..get("ads"), site: "footer" },
+    at("footer", get("ads")),
   ])
 }
 
@@ -57,10 +57,10 @@ test "a saving points to every site that it involves" {
     get("likes", "", "user:2"),
     get("users", "user:1"),
     get("users", "user:2"),
-    Call { ..get("ads", "slot:1"), site: "header" },
-    Call { ..get("ads", "slot:2"), site: "sidebar" },
-    Call { ..get("ads", "slot:1"), site: "footer" },
-    Call { ..get("ads", "slot:2"), site: "footer" },
+    at("header", get("ads", "slot:1")),
+    at("sidebar", get("ads", "slot:2")),
+    at("footer", get("ads", "slot:1")),
+    at("footer", get("ads", "slot:2")),
   ])
 
   lines = "{analyze(log)}".lines().map(line => "{line.trim()}")

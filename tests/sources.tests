@@ -1,20 +1,21 @@
 // Where a batch's line says that its items came from.
 
 import roundtrips { Call, Link, analyze }
-import ./logs { during, get, in_turn }
-import ./random_logs { analyze_like, on_random_reports }
+import ./helpers/logs { at, during, get, in_turn, shaped }
+import ./helpers/random_logs { on_random_reports }
+import ./helpers/reports { analyze_like, examine }
 
-fn session(returned: Str) -> Call { Call { ..get("sessions", "", returned), site: "session:1" } }
+fn session(returned: Str) -> Call { at("session:1", get("sessions", "", returned)) }
 
 fn get_user(arguments: Str, returned: Str = "") -> Call {
-  Call { ..get("users", arguments, returned), site: "page:2", shape: "get user" }
+  at("page:2", shaped("get user", get("users", arguments, returned)))
 }
 
 fn three_users() -> List<Call> { [1, 2, 3].map(id => get_user("tenant:1 user:{id}")) }
 
 // The sites that the log's one batch line names, which have to be those that a program gets.
 fn sources(log: [Call]) -> List<Text> {
-  report = analyze(in_turn(log)) catch e { panic("{e}") }
+  report = examine(in_turn(log))
   savings = report.sites().flat_map(site => site.savings).filter(saving => saving.fix is :batch)
   expect savings.size == 1
 
@@ -37,7 +38,7 @@ test "an argument that every call passes isn't an item, though it's still linked
 }
 
 test "a batch names the sites that supplied its items, in order of first use" {
-  posts = Call { ..get("posts", "tenant:1", "user:1 user:2 user:3"), site: "page:1" }
+  posts = at("page:1", get("posts", "tenant:1", "user:1 user:2 user:3"))
   expect sources([session("tenant:1"), posts] + three_users()) == ["page:1"]
   expect sources([session("tenant:1 user:3"), posts] + three_users()) == ["page:1", "session:1"]
 }

@@ -1,14 +1,15 @@
 import roundtrips { Budget, Call, Finding, OverBudget, analyze }
-import ./logs { during, get, groups, in_turn, marked, naming, put }
+import ./helpers/logs { at, during, get, in_turn, marked, naming, put, put_anything, shaped }
+import ./helpers/reports { groups }
 
 // Lists fifty posts, and then reads and updates each.
 fn job(has_marks: Bool, has_rows: Bool) -> List<Call> {
   keys = List.filled_by(50, i => "post:{i + 1}")
-  var log: List<Call> = [Call { ..get("posts", "", keys.join(" ")), site: "job:3", shape: "list" }]
+  var log: List<Call> = [at("job:3", shaped("list", get("posts", "", keys.join(" "))))]
   for key in keys {
     row = if has_rows { "posts/{key}" } else { "" }
-    update = Call { ..put("posts", key), site: "job:5", shape: "update post" }
-    log.push(naming(row, Call { ..get("posts", key), site: "job:4" }))
+    update = at("job:5", shaped("update post", put("posts", key)))
+    log.push(naming(row, at("job:4", get("posts", key))))
     log.push(naming(row, if has_marks { marked(update) } else { update }))
   }
 
@@ -22,8 +23,6 @@ fn waste_by_site(log: [Call]) -> List<(Text, Size)> {
 fn note(id: Int, arguments: Str = "", returned: Str = "") -> Call {
   marked(naming("notes/{id}", put("notes", arguments, returned)))
 }
-
-fn commit() -> Call { Call { ..put("commit"), tables: [] } }
 
 test "a job that reads and updates each of fifty posts could make three calls" {
   log = job(has_marks: true, has_rows: true)
@@ -47,9 +46,10 @@ test "inserts are batched, but not across a commit" {
   inserts = List.filled_by(50, id => note(id))
   expect analyze(in_turn(inserts)).waste() == 49
 
-  log = in_turn(inserts[..20] + [commit()] + inserts[20..])
+  log = in_turn(inserts[..20] + [put_anything("commit")] + inserts[20..])
   expect groups(:batch, log).map(calls => calls.size) == [20, 30] and analyze(log).waste() == 48
-  expect analyze(in_turn(inserts.flat_map(insert => [insert, commit()]))).findings == []
+  expect analyze(in_turn(inserts.flat_map(insert => [insert, put_anything("commit")]))).findings
+    == []
 }
 
 test "writes to one row never share a batch" {
@@ -64,7 +64,7 @@ test "a write isn't batched with the one that supplies it" {
 
 test "a write and a read of its row that run at the same time get no fix" {
   (start, finish) = each((6, 8), (4, 6), (9, 20))
-  read = during(start, finish, Call { ..naming("notes/2", get("notes")), site: "viewer" })
+  read = during(start, finish, at("viewer", naming("notes/2", get("notes"))))
   report = analyze([during(0, 5, note(1)), during(5, 10, note(2)), during(10, 15, note(3)), read])
   expect report.findings.map(finding => finding.calls.map(at => report.calls[at].rows[0].key))
     == [["1", "3"]]
@@ -82,8 +82,8 @@ test "writes aren't batched across a read of their whole table" {
 
 test "a batch of writes has one site, one shape, one list of tables and only marked writes" {
   other = each(
-    Call { ..note(2), site: "import" },
-    Call { ..note(2), shape: "delete note" },
+    at("import", note(2)),
+    shaped("delete note", note(2)),
     Call { ..note(2), tables: ["notes", "audit"] },
     Call { ..note(2), is_batchable: false },
     Call { ..note(2), access: :read },

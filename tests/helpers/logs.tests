@@ -1,6 +1,6 @@
 // Helpers for writing short logs by hand.
 
-import roundtrips { Call, Fix, Row, analyze }
+import roundtrips { Call, Row }
 
 // A read of one table, which is also its site and its shape. Keys are separated by spaces.
 pub fn get(table_name: Str, arguments: Str = "", returned: Str = "") -> Call {
@@ -19,6 +19,13 @@ pub fn get(table_name: Str, arguments: Str = "", returned: Str = "") -> Call {
 pub fn put(table_name: Str, arguments: Str = "", returned: Str = "") -> Call {
   Call { ..get(table_name, arguments, returned), shape: "put {table_name}", access: :write }
 }
+
+// An unmarked write that lists no tables, which is how a commit, a lock or an unlock is recorded.
+pub fn put_anything(name: Str) -> Call { Call { ..put(name), shape: name, tables: [] } }
+
+pub fn at(site: Str, call: Call) -> Call { Call { ..call, site } }
+
+pub fn shaped(shape: Str, call: Call) -> Call { Call { ..call, shape } }
 
 pub fn marked(call: Call) -> Call { Call { ..call, is_batchable: true } }
 
@@ -41,9 +48,4 @@ pub fn during(start_ms: Int, finish_ms: Int, call: Call) -> Call {
 // Has each call take 10 ms, and start as the one before it finishes.
 pub fn in_turn(calls: [Call]) -> List<Call> {
   List.filled_by(calls.size, i => during(i * 10, i * 10 + 10, calls[i]))
-}
-
-// The calls of each finding that has this fix.
-pub fn groups(fix: Fix, log: [Call]) -> List<List<Size>> {
-  analyze(log).findings.filter(finding => finding.fix == fix).map(finding => finding.calls)
 }

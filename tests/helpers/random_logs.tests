@@ -1,7 +1,8 @@
 // Makes random logs for the tests that check a rule on many reports.
 
 import random
-import roundtrips { Call, Report, Row, analyze }
+import roundtrips { Call, Report, Row }
+import ./reports { examine }
 
 fn some_of(edit rng: random.Rng, names: [Text], most: Int) -> List<Text> {
   List.filled_by(rng.below(most + 1), _ => names[rng.below(names.size)])
@@ -145,10 +146,5 @@ pub fn on_random_logs(seed: u64, check: fn([Call], [Text])) {
 }
 
 pub fn on_random_reports(seed: u64, check: fn(Report)) {
-  on_random_logs(seed, (log, leave_out) => check(analyze(log, leave_out) catch e { panic("{e}") }))
-}
-
-// Examines another log, and leaves out the sites that this report did.
-pub fn analyze_like(report: Report, log: [Call]) -> Report {
-  analyze(log, report.left_out_sites.keys()) catch e { panic("{e}") }
+  on_random_logs(seed, (log, leave_out) => check(examine(log, leave_out)))
 }
