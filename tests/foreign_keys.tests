@@ -1,6 +1,6 @@
 import random
 import roundtrips { Call, analyze }
-import ./fixes { steps_once_fixed }
+import ./helpers/backend { steps_once_fixed }
 import ./helpers/logs { at, get, in_turn, marked, naming, put, shaped }
 import ./helpers/reports { groups }
 

@@ -1,6 +1,6 @@
 import random
 import roundtrips { Call, analyze }
-import ./fixes { steps_once_fixed }
+import ./helpers/backend { steps_once_fixed }
 import ./helpers/logs { at, get, in_turn, marked, naming, put, put_anything }
 import ./helpers/random_logs { on_random_reports }
 import ./helpers/reports { analyze_like, groups }
