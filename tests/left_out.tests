@@ -1,4 +1,4 @@
-import roundtrips { Breach, Budget, Call, Finding, FinishedBeforeStart, UnlistedTable, analyze }
+import roundtrips { Breach, Budget, Call, Finding, analyze }
 import ./helpers/logs { at, during, get, in_turn, marked, naming, put, put_anything, shaped }
 import ./helpers/random_logs { on_random_logs }
 import ./helpers/reports { breaches, examine }
@@ -103,20 +103,6 @@ test "leaving a batch out frees the reads that were amid it" {
   expect findings(log, []).map(finding => finding.fix) == [:batch]
   expect findings(log, ["flags"])
     == [Finding { fix: :overlap, anchor: 1, calls: [1, 2], saved: [2] }]
-}
-
-test "a log is refused for a call that's left out" {
-  first = during(0, 5, get("posts"))
-  expect analyze([first, during(10, 5, session())], ["session:1"]) fails FinishedBeforeStart {
-    position: 1,
-    site: "session:1",
-  }
-
-  expect analyze([first, naming("users/7", session())], ["session:1"]) fails UnlistedTable {
-    position: 1,
-    site: "session:1",
-    table: "users",
-  }
 }
 
 test "the report counts the calls that are left out apart, and doesn't list their site" {

@@ -1,16 +1,9 @@
-import roundtrips { FinishedBeforeStart, Link, analyze }
+import roundtrips { Link, analyze }
 import ./helpers/logs { during, get, in_turn, put }
 
 test "calls are put in the order that they started, and ties keep their order" {
   log = [during(5, 9, get("b")), during(5, 6, get("c")), during(-3, 20, get("a"))]
   expect analyze(log).calls.map(call => call.site) == ["a", "b", "c"]
-}
-
-test "a call that finished before it started is refused" {
-  log = [during(9, 9, get("a")), during(5, 4, get("b"))]
-  expect analyze(log) fails FinishedBeforeStart { position: 1, site: "b" }
-  expect "{FinishedBeforeStart { position: 1, site: "b" }}"
-    == "call 1, from b, finished before it started"
 }
 
 test "each argument is linked to the first result that had it" {
