@@ -1,3 +1,5 @@
+// Which reads are batched.
+
 import roundtrips { Call, Finding, analyze }
 import ./helpers/logs { at, during, get, in_turn, put, shaped }
 import ./helpers/reports { groups }

@@ -1,3 +1,5 @@
+// Which logs are over a budget, and what the failure says.
+
 import roundtrips { Breach, Budget, Report, analyze }
 import ./helpers/logs { get, in_turn, put }
 import ./helpers/plain { our_calls }

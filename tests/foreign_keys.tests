@@ -1,10 +1,10 @@
+// Writes to a parent and its children, recorded as README.md says.
+
 import random
 import roundtrips { Call, analyze }
 import ./helpers/backend { steps_once_fixed }
 import ./helpers/logs { at, get, in_turn, marked, naming, put, shaped }
 import ./helpers/reports { groups }
-
-// These record the writes to orders and their items as README.md says.
 
 fn insert_order(id: Int) -> Call {
   at("order:1", naming("orders/{id}", put("orders", "", "order:{id}")))

@@ -1,3 +1,5 @@
+// What leaving a site out changes, and what it doesn't.
+
 import roundtrips { Breach, Budget, Call, Finding, analyze }
 import ./helpers/logs { at, during, get, in_turn, marked, naming, put, put_anything, shaped }
 import ./helpers/random_logs { on_random_logs }

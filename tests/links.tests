@@ -1,3 +1,5 @@
+// The order of a report's calls, and the links between them.
+
 import roundtrips { Link, analyze }
 import ./helpers/logs { during, get, in_turn, put }
 

@@ -1,3 +1,5 @@
+// What a lock or an unlock holds back.
+
 import random
 import roundtrips { Call, analyze }
 import ./helpers/backend { steps_once_fixed }

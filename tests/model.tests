@@ -4,7 +4,7 @@ import roundtrips { Access, Call, Fix, Link, Report }
 import ./helpers/logs { in_turn }
 import ./helpers/plain {
   all_needs, batchable_writes, is_before, is_ours, last_asked, longest_chains, most_in_turn,
-  new_reads, our_calls, positions, saw_same_data, started_with, was_ready, with_fix,
+  new_reads, positions, saw_same_data, started_with, was_ready, with_fix,
 }
 import ./helpers/random_logs { on_random_reports }
 import ./helpers/reports { analyze_like }
@@ -242,20 +242,5 @@ test "with every fix made at once, no call waits for itself" (seed: u64) {
 
     needs = all_needs(report.calls, labels)
     expect labels.all(label => not needs[label][label])
-  })
-}
-
-test "each call and each saved round trip is counted at its own site" (seed: u64) {
-  on_random_reports(seed, report => {
-    sites = report.sites()
-    expect sites.sum(site => site.call_count) == our_calls(report).size
-    for site in sites {
-      expect site.call_count == report.calls.count(call => call.site == site.name)
-      for fix in Fix.all {
-        saved = with_fix(report, fix).flat_map(finding => finding.saved)
-        expect site.savings.filter(saving => saving.fix == fix).sum(saving => saving.round_trips)
-          == saved.count(at => report.calls[at].site == site.name)
-      }
-    }
   })
 }

@@ -1,3 +1,5 @@
+// Which reads are told to start together.
+
 import roundtrips { Call, Finding, analyze }
 import ./helpers/logs { during, get, in_turn, put }
 import ./helpers/reports { groups }

@@ -1,3 +1,5 @@
+// Which reads are told to reuse an earlier result.
+
 import roundtrips { Call, Finding, analyze }
 import ./helpers/logs { at, during, get, in_turn, put, put_anything, shaped }
 import ./helpers/reports { groups }

@@ -1,3 +1,5 @@
+// How naming rows changes which calls touch the same data.
+
 import roundtrips { Call, analyze }
 import ./helpers/logs { during, get, in_turn, marked, naming, put, put_anything }
 import ./helpers/reports { groups }

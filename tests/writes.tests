@@ -1,3 +1,5 @@
+// Which writes are batched.
+
 import roundtrips { Budget, Call, Finding, OverBudget, analyze }
 import ./helpers/logs { at, during, get, in_turn, marked, naming, put, put_anything, shaped }
 import ./helpers/reports { groups }
