@@ -1,10 +1,10 @@
 // Which logs are over a budget, and what the failure says.
 
 import roundtrips { Breach, Budget, Report, analyze }
-import ./helpers/logs { get, in_turn, put }
+import ./helpers/logs { at, get, in_turn, put, shaped }
 import ./helpers/plain { our_calls }
 import ./helpers/random_logs { on_random_reports }
-import ./helpers/reports { breaches }
+import ./helpers/reports { breaches, failure_text }
 
 // It has 4 calls, of which 2 are at one site and 1 is waste.
 fn report() -> Report {
@@ -38,18 +38,27 @@ test "a site with no waste is held to its limit too" {
 }
 
 test "the failure names every breach, and what to fix" {
-  var text = ""
-  report().check(Budget { max_calls: 3, max_calls_per_site: 1, max_waste: 0 }) catch e {
-    text = "{e}"
-  }
-
-  expect text == """
+  budget = Budget { max_calls: 3, max_calls_per_site: 1, max_waste: 0 }
+  expect failure_text(report(), budget) == """
     over budget: 4 calls, and the limit is 3
     over budget: 1 wasted round trip, and the limit is 0
     over budget: 2 calls at users, and the limit is 1
     4 calls, 1 round trip to save
     users: 2 calls
       batch saves 1: `get users` is called for each item from posts
+    """
+}
+
+test "the failure's counts of calls and of waste have commas, but a limit or a saving doesn't" {
+  log = List.filled_by(1200, id => at("p:1", shaped("get user", get("users", "user:{id}"))))
+  budget = Budget { max_calls: 1000, max_calls_per_site: 1000, max_waste: 1000 }
+  expect failure_text(analyze(in_turn(log)), budget) == """
+    over budget: 1,200 calls, and the limit is 1000
+    over budget: 1,199 wasted round trips, and the limit is 1000
+    over budget: 1,200 calls at p:1, and the limit is 1000
+    1,200 calls, 1,199 round trips to save
+    p:1: 1,200 calls
+      batch saves 1199: `get user` is called for one item at a time
     """
 }
 

@@ -4,7 +4,7 @@ import random
 import roundtrips { Call, analyze }
 import ./helpers/backend { steps_once_fixed }
 import ./helpers/logs { at, get, in_turn, marked, naming, put, shaped }
-import ./helpers/reports { groups }
+import ./helpers/reports { groups, last_line }
 
 fn insert_order(id: Int) -> Call {
   at("order:1", naming("orders/{id}", put("orders", "", "order:{id}")))
@@ -41,6 +41,31 @@ test "items aren't batched across their order's deletion" {
   expect groups(:batch, log).map(calls => calls.size) == [20, 30] and analyze(log).waste() == 48
   expect "{analyze(log)}".lines()[2]
     == "  batch saves 48: `add item` is called for one item at a time (writes, 2 separate batches)"
+}
+
+test "orders that each get their items in turn make one batch of orders and one of items" {
+  log = [1, 2, 3].flat_map(order => {
+    insert = at("shop:1", shaped("add order", marked(insert_order(order))))
+    [insert] + [2 * order, 2 * order + 1].map(id => at("shop:2", add_item(id, order)))
+  })
+
+  expect "{analyze(in_turn(log))}" == """
+    9 calls, 7 round trips to save
+    shop:2: 6 calls
+      batch saves 5: `add item` is called for each item from shop:1 (writes)
+    shop:1: 3 calls
+      batch saves 2: `add order` is called for one item at a time (writes)
+    """
+}
+
+test "in a table that refers to itself, children are batched, but not across a deletion" {
+  parent = at("c:1", naming("comments/1", put("comments", "", "comment:1")))
+  reply = at("c:2", shaped("add comment", marked(put("comments", "comment:1"))))
+  replies = [2, 3, 4, 5].map(id => naming("comments/{id}", reply))
+  line = "`add comment` is called for one item at a time"
+  expect last_line([parent] + replies) == "  batch saves 3: {line} (writes)"
+  expect last_line([parent] + replies[..2] + [put("comments")] + replies[2..])
+    == "  batch saves 2: {line} (writes, 2 separate batches)"
 }
 
 // The first item is for an order from before the log. README.md warns against the second log.

@@ -1,6 +1,6 @@
 // What leaving a site out changes, and what it doesn't.
 
-import roundtrips { Breach, Budget, Call, Finding, analyze }
+import roundtrips { Breach, Budget, Call, Finding, Report, analyze }
 import ./helpers/logs { at, during, get, in_turn, marked, naming, put, put_anything, shaped }
 import ./helpers/random_logs { on_random_logs }
 import ./helpers/reports { breaches, examine }
@@ -86,6 +86,20 @@ test "a write that's left out still comes between our calls" {
   write = at("audit:1", each(put("users"), put_anything("commit")))
   later = each(get("users", "user:1"), get("users", "user:2"), at("sidebar", get("users")))
   expect findings(in_turn([get("users", "user:1"), write, later]), ["audit:1"]) == []
+}
+
+// Lists three users, and has a library make this write after each is fetched.
+fn audited_page(write: Call) -> Report {
+  posts = at("p:1", get("posts", "", "user:1 user:2 user:3"))
+  users = [1, 2, 3].flat_map(id => [at("p:2", get("users", "user:{id}")), at("audit:1", write)])
+  analyze(in_turn([posts] + users), ["audit:1"])
+}
+
+test "writes that are left out hide our batch if they list no tables, and nothing says so" {
+  expect audited_page(put("audit")).findings
+    == [Finding { fix: :batch, anchor: 1, calls: [1, 3, 5], saved: [3, 5] }]
+  expect "{audited_page(put_anything("audit"))}"
+    == "4 calls, 0 round trips to save (3 calls left out)"
 }
 
 test "our calls still need each other by way of one that's left out" {

@@ -3,9 +3,9 @@
 import random
 import roundtrips { Call, analyze }
 import ./helpers/backend { steps_once_fixed }
-import ./helpers/logs { at, get, in_turn, marked, naming, put, put_anything }
+import ./helpers/logs { at, get, in_turn, marked, naming, put, put_anything, shaped }
 import ./helpers/random_logs { on_random_reports }
-import ./helpers/reports { analyze_like, groups }
+import ./helpers/reports { analyze_like, groups, last_line }
 
 fn locked(calls: [Call]) -> List<Call> { [put_anything("lock")] + calls + [put_anything("unlock")] }
 
@@ -34,6 +34,18 @@ test "a read is only reused under one taking of a lock" {
 
   log = in_turn(locked([read, read]))
   expect groups(:reuse, log) == [[2]] and analyze(log).waste() == 1
+}
+
+test "a lock that's left out still stops a reuse" {
+  read = read_account("read")
+  expect "{analyze(in_turn([read] + locked([read])), ["lock", "unlock"])}"
+    == "2 calls, 0 round trips to save (2 calls left out)"
+}
+
+test "reads are batched on each side of an unlock" {
+  reads = [1, 2, 3, 4, 5].map(id => at("p:2", shaped("get user", get("users", "user:{id}"))))
+  expect last_line(locked(reads[..2]) + reads[2..])
+    == "  batch saves 3: `get user` is called for one item at a time (2 separate batches)"
 }
 
 test "a lock that lists tables protects only the data that it touches" {

@@ -1,7 +1,7 @@
 // Which reads are told to start together.
 
 import roundtrips { Call, Finding, analyze }
-import ./helpers/logs { during, get, in_turn, put }
+import ./helpers/logs { at, during, get, in_turn, put }
 import ./helpers/reports { groups }
 
 // The site of each wait that an overlap would save.
@@ -144,4 +144,22 @@ test "two tasks in exact step look like one caller, which has no wait to save" {
   chain = [during(0, 10, get("session", "", "user:7")), during(10, 20, get("user", "user:7"))]
   expect waiting_sites(chain + [during(0, 10, get("ads")), during(10, 20, get("news"))]) == []
   expect waiting_sites(chain + [during(0, 11, get("ads")), during(11, 20, get("news"))]) == ["news"]
+}
+
+// The page would still wait for c, so README.md gives this as a limit.
+test "an unrelated call that ends between two starts makes them look like separate waits" {
+  reads = [
+    during(0, 5, at("p:1", get("a", "", "x"))),
+    during(6, 20, at("p:2", get("b"))),
+    during(8, 20, at("p:3", get("c", "x"))),
+  ]
+
+  write = at("log:1", put("d"))
+  expect "{analyze(reads + [during(1, 7, write)])}" == """
+    4 calls, 1 round trip to save
+    p:2: 1 call
+      overlap saves 1: `get b` could start together with p:1
+    """
+
+  expect analyze(reads + [during(1, 9, write)]).findings == []
 }

@@ -67,6 +67,14 @@ test "an answer that changed and changed back isn't reused" {
   expect groups(:reuse, in_turn([user(), moved, user(), user()])) == [[3]]
 }
 
+test "keys that come back in another order hide a reuse" {
+  (sorted, swapped) = (get("tags", "", "a b"), get("tags", "", "b a"))
+  expect analyze(in_turn([sorted, swapped, sorted])).findings == []
+
+  log = in_turn([sorted, sorted, sorted])
+  expect groups(:reuse, log) == [[1, 2]] and analyze(log).waste() == 2
+}
+
 test "a repeated write is never waste" {
   expect analyze(in_turn([put("visits", "page:1"), put("visits", "page:1")])).waste() == 0
 }

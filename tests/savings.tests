@@ -1,17 +1,12 @@
 // What a saving holds, and how its line of the report is written.
 
-import roundtrips { Budget, Call, Finding, Link, OverBudget, Report, Saving, analyze }
+import roundtrips { Budget, Call, Finding, Link, Report, Saving, analyze }
 import ./helpers/logs { at, during, get, in_turn, shaped }
 import ./helpers/plain { fixes_behind }
 import ./helpers/random_logs { on_random_reports }
-import ./helpers/reports { analyze_like, examine }
+import ./helpers/reports { analyze_like, examine, failure_text, last_line }
 
 // ## How many fixes a line stands for
-
-fn last_line(log: [Call]) -> Text {
-  text = "{analyze(in_turn(log))}"
-  text.lines().last() else panic("a report has a line of totals")
-}
 
 // Reads the heads of two chains, and then walks one chain and the other.
 fn two_walks(length: Int) -> List<Call> {
@@ -372,18 +367,16 @@ fn as_shown(pieces: [Piece]) -> Text {
 }
 
 // What a test prints for a log that has each kind of line, with this name in each place for one.
-fn text_of_failure(name: Str) -> Text {
+fn failure_naming(name: Str) -> Text {
   list = at(name, get("posts", "", "a b"))
   fetches = ["a", "b", "a"].map(key => at(name, fetch(name, key)))
   log = in_turn([list, shaped(name, get("ads"))] + fetches)
-  report = examine(log)
-  report.check(Budget { max_calls: 5, max_calls_per_site: 3 }) catch OverBudget(e) { return "{e}" }
-  panic("one site makes four calls")
+  failure_text(examine(log), Budget { max_calls: 5, max_calls_per_site: 3 })
 }
 
 test "no shape or site adds a line to the text, wherever it's shown" (pieces: List<Piece>) {
   shown = as_shown(pieces)
-  expect text_of_failure(spell(pieces)) == """
+  expect failure_naming(spell(pieces)) == """
     over budget: 4 calls at {shown}, and the limit is 3
     5 calls, 3 round trips to save
     {shown}: 4 calls
