@@ -1,7 +1,7 @@
 // The limits that a test sets on its calls.
 
-import ./one_line { on_one_line }
 import ./sites { Site }
+import ./wording { on_one_line }
 
 // A count may equal its limit. A limit that's none isn't checked. Calls that are left out count
 // toward none of them.

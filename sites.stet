@@ -3,12 +3,12 @@
 import ./call { Access, Call }
 import ./findings { Finding, Fix }
 import ./links { Link }
-import ./one_line { on_one_line }
 import ./rules {
   calls_at, count_at, counts_every_site, counts_its_fixes, fixes_at, has_call_like, has_own_waste,
   is_most_wasteful_first, listed_waste, names_only_sources, waste_at,
 }
 import ./sources { find_sources }
+import ./wording { describe_saving, describe_site }
 
 pub data Site { name: Text, call_count: Size, savings: List<Saving> }
 
@@ -250,31 +250,9 @@ fn related_calls(finding: Finding, index: Size) -> List<Size> {
 }
 
 Site is Shown {
-  fn text(self) -> Text {
-    var text = "{on_one_line(@name)}: {@call_count.with_noun("call", "calls")}"
-    for saving in @savings { text.add("\n  {saving}") }
-    text
-  }
+  fn text(self) -> Text { describe_site(self) }
 }
 
 Saving is Shown {
-  fn text(self) -> Text {
-    related = @related_sites.map(site => on_one_line(site)).join(", ")
-    reason = match @fix {
-      :reuse => "repeats a read made at {related}"
-      :batch if @related_sites.is_empty() => "is called for one item at a time"
-      :batch => "is called for each item from {related}"
-      :overlap => "could start together with {related}"
-    }
-
-    var remarks = List<Text>()
-    if @access is :write { remarks.push("writes") }
-    if @fix_count > 1 {
-      fixes = if @fix is :batch { "batches" } else { "overlaps" }
-      remarks.push("{@fix_count.with_commas()} separate {fixes}")
-    }
-
-    suffix = if remarks.is_empty() { "" } else { " ({remarks.join(", ")})" }
-    "{@fix.name} saves {@round_trips}: `{on_one_line(@shape)}` {reason}{suffix}"
-  }
+  fn text(self) -> Text { describe_saving(self) }
 }
