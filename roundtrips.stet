@@ -10,6 +10,7 @@ import ./findings
 import ./left_out
 import ./links
 import ./rules
+import ./savings
 import ./schedule
 import ./sites
 
@@ -22,7 +23,7 @@ pub type Link = links.Link
 pub type Fix = findings.Fix
 pub type Finding = findings.Finding
 pub type Site = sites.Site
-pub type Saving = sites.Saving
+pub type Saving = savings.Saving
 pub type Budget = budget.Budget
 pub type Measure = budget.Measure
 pub type Breach = budget.Breach
@@ -39,6 +40,8 @@ pub type Report {
   // The fixes, in the order of their first calls.
   pub readonly findings: List<Finding>,
 }
+  // `sites` relies on this to name a batch's sources.
+  claim rules.batches_are_of_one_kind(@calls, @findings)
 
 // Examines the calls that one page, request or job made. They may be in any order, but those that
 // started at the same time are taken to have been made in the order given. Calls at the sites in

@@ -5,7 +5,8 @@ import ./budget { Budget }
 import ./call { Access, Call, Row }
 import ./findings { Finding, Fix }
 import ./links { Link }
-import ./sites { Saving, Site }
+import ./savings { Saving }
+import ./sites { Site }
 
 pub spec fn is_ascending(positions: [Size]) -> Bool {
   every i in 0..positions.size {
@@ -151,6 +152,19 @@ pub spec fn are_one_kind(calls: [Call], a: Int, b: Int) -> Bool {
     and calls[a].shape == calls[b].shape
     and calls[a].access == calls[b].access
     and calls[a].tables == calls[b].tables
+}
+
+// Whether each batch's calls all belong to the saving that its round trips are counted in.
+pub spec fn batches_are_of_one_kind(calls: [Call], findings: [Finding]) -> Bool {
+  every finding in findings {
+    if finding.fix is :batch {
+      every position in finding.calls {
+        position < calls.size
+          and calls[position].access == finding.access
+          and every saved in finding.saved { are_one_kind(calls, saved, position) }
+      }
+    }
+  }
 }
 
 pub spec fn is_well_formed(call: Call) -> Bool {

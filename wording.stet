@@ -1,6 +1,7 @@
 // Writes the text of a site and of its savings.
 
-import ./sites { Saving, Site }
+import ./savings { Saving }
+import ./sites { Site }
 
 pub fn describe_site(site: Site) -> Text {
   var text = "{on_one_line(site.name)}: {site.call_count.with_noun("call", "calls")}"
