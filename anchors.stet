@@ -1,14 +1,14 @@
 // Keeps the reads that stay where they are, so that later reads can find one to start with.
 
 // Some reads can only be started with those in their own round, and the others with any.
-pub type Anchors { for_any_round: Line, by_round: Map<Size, Line> }
+pub type Anchors { for_any_round: Candidates, by_round: Map<Size, Candidates> }
 
 pub fn Anchors.new() -> Anchors {
   claim every at: Size {
     every round: Size? { not result.has(at, round) }
   }
 
-  Anchors { for_any_round: Line {}, by_round: Map() }
+  Anchors { for_any_round: Candidates {}, by_round: Map() }
 }
 
 // Reads have to be added in the order that they started.
@@ -22,7 +22,7 @@ pub fn Anchors.add(edit self, ends: [Size], position: Size, only_round: Size?) {
   }
 
   match only_round {
-    some(round) => @by_round.get_or_insert(round, Line {}).add(ends, position)
+    some(round) => @by_round.get_or_insert(round, Candidates {}).add(ends, position)
     none => @for_any_round.add(ends, position)
   }
 }
@@ -40,23 +40,23 @@ pub fn Anchors.find(self, ends: [Size], from: Size, to: Size, round: Size?) -> S
 
 pub spec fn Anchors.has(self, at: Size, only_round: Size?) -> Bool {
   match only_round {
-    some(round) => @by_round.get(round) is some(line) and line.positions.has(at)
+    some(round) => @by_round.get(round) is some(reads) and reads.positions.has(at)
     none => @for_any_round.positions.has(at)
   }
 }
 
 // The positions rise, and their ends never fall. A read is dropped if a later one ended first,
 // since whatever could start with it could start with that one too.
-type Line { positions: List<Size> = [] }
+type Candidates { positions: List<Size> = [] }
 
-fn Line.add(edit self, ends: [Size], position: Size) {
+fn Candidates.add(edit self, ends: [Size], position: Size) {
   claim every at in @positions { at == position or (old @positions).has(at) }
 
   while @positions.last() is some(last) and ends[position] < ends[last] { _ = @positions.pop() }
   @positions.push(position)
 }
 
-fn Line.first_to_end(self, ends: [Size], from: Size, to: Size) -> Size? {
+fn Candidates.first_to_end(self, ends: [Size], from: Size, to: Size) -> Size? {
   at = try @positions.get(@positions.partition_point(position => position < from))
   if ends[at] <= to { at } else { none }
 }

@@ -289,16 +289,15 @@ pub spec fn leaves_none_waiting(
 pub spec fn is_most_in_turn(calls: [Call], group: [Size], count: Int) -> Bool {
   opaque
 
-  (any line: [Size] { ran_in_turn(calls, group, line) and line.size == count })
-    and every line: [Size] {
-      if ran_in_turn(calls, group, line) { line.size <= count }
-    }
+  (any run: [Size] { ran_in_turn(calls, group, run) and run.size == count }) and every run: [Size] {
+    if ran_in_turn(calls, group, run) { run.size <= count }
+  }
 }
 
 // Whether these calls are from the group, and each was over before the next began.
-pub spec fn ran_in_turn(calls: [Call], group: [Size], line: [Size]) -> Bool {
-  (every position in line { group.has(position) })
-    and every i in 1..line.size { is_before(calls, line[i - 1], line[i]) }
+pub spec fn ran_in_turn(calls: [Call], group: [Size], run: [Size]) -> Bool {
+  (every position in run { group.has(position) })
+    and every i in 1..run.size { is_before(calls, run[i - 1], run[i]) }
 }
 
 // The step in which each call is made, once the fixes are. Calls with the same step go together.

@@ -14,16 +14,14 @@ pub fn find_waits(calls: [Call], ends: [Size], members: [Size]) -> List<Size> {
 
   var waits = List<Size>(), earliest_end = ends[members[0]]
 
-  // The longest line of calls so far, and of those the one that ends first.
-  spec var line: [Size] = [members[0]]
+  // The longest run of calls so far, and of those the one that ends first.
+  spec var run: [Size] = [members[0]]
   for index in 1..members.size {
-    invariant line.size == waits.size + 1
-      and line.size <= index
-      and ran_in_turn(calls, members, line)
-    invariant line[waits.size] <= members[index - 1] and ends[line[waits.size]] == earliest_end
+    invariant run.size == waits.size + 1 and run.size <= index and ran_in_turn(calls, members, run)
+    invariant run[waits.size] <= members[index - 1] and ends[run[waits.size]] == earliest_end
     invariant every wait in waits { wait <= members[index - 1] and members.has(wait) }
 
-    // No longer line exists, since a wait is counted between any two members that ran in turn.
+    // No longer run exists, since a wait is counted between any two members that ran in turn.
     invariant every i in 0..index {
       earliest_end <= ends[members[i]] or (waits.size > 0 and members[i] < waits[waits.size - 1])
     }
@@ -38,12 +36,12 @@ pub fn find_waits(calls: [Call], ends: [Size], members: [Size]) -> List<Size> {
     if position >= earliest_end {
       waits.push(position)
       earliest_end = ends[position]
-      spec line = line + [position]
+      spec run = run + [position]
     } else {
-      spec line = if ends[position] < earliest_end {
-        line.with_item_at(waits.size, position)
+      spec run = if ends[position] < earliest_end {
+        run.with_item_at(waits.size, position)
       } else {
-        line
+        run
       }
 
       earliest_end = min(earliest_end, ends[position])
@@ -65,15 +63,15 @@ spec fn has_wait_between(waits: [Size], a: Int, b: Int) -> Bool {
   any wait in waits { a < wait <= b }
 }
 
-// If there's a wait between any two members that ran in turn, no line of them can skip one.
+// If there's a wait between any two members that ran in turn, no run of them can skip one.
 proof fn each_turn_has_a_wait(
   calls: [Call],
   members: [Size],
   waits: [Size],
-  line: [Size],
+  run: [Size],
   turns: Int,
 ) {
-  require is_ascending(waits), ran_in_turn(calls, members, line), 0 <= turns < line.size
+  require is_ascending(waits), ran_in_turn(calls, members, run), 0 <= turns < run.size
   require every a in members {
     every b in members {
       if is_before(calls, a, b) { has_wait_between(waits, a, b) }
@@ -81,7 +79,7 @@ proof fn each_turn_has_a_wait(
   }
 
   decreases turns
-  claim turns <= waits.size and (turns == 0 or waits[turns - 1] <= line[turns])
+  claim turns <= waits.size and (turns == 0 or waits[turns - 1] <= run[turns])
 
-  if turns > 0 { each_turn_has_a_wait(calls, members, waits, line, turns - 1) }
+  if turns > 0 { each_turn_has_a_wait(calls, members, waits, run, turns - 1) }
 }
