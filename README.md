@@ -161,7 +161,7 @@ Wrap your backend's client, and make a `Call` for each call of one page, request
 | Fix | The calls | Round trips saved |
 |-|-|-|
 | `:reuse` | Reads that match an earlier one in shape, tables, rows, arguments and returned keys, with no write to their data between | One for each |
-| `:batch` | Independent reads, or independent marked writes, from one site, with the same shape and tables, and equally long chains of calls behind them. They may name different rows | All but one |
+| `:batch` | Independent reads, or independent marked writes, from one site, with the same shape and tables, at the same depth, which is the length of the longest chain of needs behind a call. They may name different rows | All but one |
 | `:overlap` | Other independent reads that were made one after another | One for each wait, though the backend gets as many calls. Calls that were started together share a wait, so they all have to be able to move |
 
 A site has one line for each fix, shape and access.

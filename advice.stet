@@ -47,15 +47,15 @@ pub fn find_verdicts(calls: [Call], ends: [Size], left_out_sites: Set<Text>) -> 
 
   claim schedule.has_steps(calls, result)
 
-  rounds = needs.find_rounds(calls)
+  depths = needs.find_depths(calls)
 
   // A call goes to the first of these that can save it, since an earlier fix saves more work.
   var verdicts = rereads.find_rereads(calls, versions.find_versions(calls, ends))
   writes.find_batchable_writes(calls, ends, edit verdicts)
   left_out.leave_calls_alone(calls, left_out_sites, edit verdicts)
-  batches.find_batches(calls, rounds, edit verdicts)
-  overlaps.find_overlaps(ends, needs.find_ready_positions(calls, ends), rounds, edit verdicts)
-  proof schedule.find_steps(calls, rounds, verdicts)
+  batches.find_batches(calls, depths, edit verdicts)
+  overlaps.find_overlaps(ends, needs.find_ready_positions(calls, ends), depths, edit verdicts)
+  proof schedule.find_steps(calls, depths, verdicts)
   verdicts
 }
 

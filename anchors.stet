@@ -1,47 +1,47 @@
 // Keeps the reads that stay where they are, so that later reads can find one to start with.
 
-// Some reads can only be started with those in their own round, and the others with any.
-pub type Anchors { for_any_round: Candidates, by_round: Map<Size, Candidates> }
+// Some reads can only be started with those at their own depth, and the others with any.
+pub type Anchors { for_any_depth: Candidates, by_depth: Map<Size, Candidates> }
 
 pub fn Anchors.new() -> Anchors {
   claim every at: Size {
-    every round: Size? { not result.has(at, round) }
+    every depth: Size? { not result.has(at, depth) }
   }
 
-  Anchors { for_any_round: Candidates {}, by_round: Map() }
+  Anchors { for_any_depth: Candidates {}, by_depth: Map() }
 }
 
 // Reads have to be added in the order that they started.
-pub fn Anchors.add(edit self, ends: [Size], position: Size, only_round: Size?) {
+pub fn Anchors.add(edit self, ends: [Size], position: Size, only_depth: Size?) {
   claim every at: Size {
-    every round: Size? {
-      if @has(at, round) {
-        (old self).has(at, round) or (at == position and round == only_round)
+    every depth: Size? {
+      if @has(at, depth) {
+        (old self).has(at, depth) or (at == position and depth == only_depth)
       }
     }
   }
 
-  match only_round {
-    some(round) => @by_round.get_or_insert(round, Candidates {}).add(ends, position)
-    none => @for_any_round.add(ends, position)
+  match only_depth {
+    some(depth) => @by_depth.get_or_insert(depth, Candidates {}).add(ends, position)
+    none => @for_any_depth.add(ends, position)
   }
 }
 
-// Finds a read that started at `from` or later and had ended by `to`. The round is that of the
+// Finds a read that started at `from` or later and had ended by `to`. The depth is that of the
 // reads that would start with it, if they share one.
-pub fn Anchors.find(self, ends: [Size], from: Size, to: Size, round: Size?) -> Size? {
+pub fn Anchors.find(self, ends: [Size], from: Size, to: Size, depth: Size?) -> Size? {
   claim if result is some(at) {
-    (@has(at, none) or @has(at, round)) and from <= at < ends.size and ends[at] <= to
+    (@has(at, none) or @has(at, depth)) and from <= at < ends.size and ends[at] <= to
   }
 
-  @for_any_round.first_to_end(ends, from, to)
-    else (try @by_round.get(try round)).first_to_end(ends, from, to)
+  @for_any_depth.first_to_end(ends, from, to)
+    else (try @by_depth.get(try depth)).first_to_end(ends, from, to)
 }
 
-pub spec fn Anchors.has(self, at: Size, only_round: Size?) -> Bool {
-  match only_round {
-    some(round) => @by_round.get(round) is some(reads) and reads.positions.has(at)
-    none => @for_any_round.positions.has(at)
+pub spec fn Anchors.has(self, at: Size, only_depth: Size?) -> Bool {
+  match only_depth {
+    some(depth) => @by_depth.get(depth) is some(reads) and reads.positions.has(at)
+    none => @for_any_depth.positions.has(at)
   }
 }
 

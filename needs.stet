@@ -64,35 +64,35 @@ fn Needs.highest(self, call: Call) -> Size {
   highest
 }
 
-// Puts each call in the round after the last of those that it needs. So calls in one round can't
-// need each other, even by way of other calls.
-pub fn find_rounds(calls: [Call]) -> List<Size> {
-  claim result.size == calls.size and are_rounds(calls, result)
+// A call's depth is the length of its longest chain of needs, counting itself. So calls at one
+// depth can't need each other, even by way of other calls.
+pub fn find_depths(calls: [Call]) -> List<Size> {
+  claim result.size == calls.size and are_depths(calls, result)
   claim every later in 0..calls.size {
     every earlier in 0..later {
       if depends_on(calls, later, earlier) { result[earlier] < result[later] }
     }
   }
 
-  var so_far = Needs.new(), rounds = List<Size>()
+  var so_far = Needs.new(), depths = List<Size>()
   for position, call in calls {
-    invariant rounds.size == position and are_rounds(calls, rounds)
-    invariant every at in 0..position { so_far.covers(calls[at], rounds[at]) }
+    invariant depths.size == position and are_depths(calls, depths)
+    invariant every at in 0..position { so_far.covers(calls[at], depths[at]) }
 
-    round = so_far.highest(call) + 1
-    rounds.push(round)
-    so_far.note(call, round)
+    depth = so_far.highest(call) + 1
+    depths.push(depth)
+    so_far.note(call, depth)
   }
 
   prove every later in 0..calls.size {
     every earlier in 0..later {
-      if depends_on(calls, later, earlier) { rounds[earlier] < rounds[later] }
+      if depends_on(calls, later, earlier) { depths[earlier] < depths[later] }
     }
   } by {
-    rounds_rise(calls, rounds, later, earlier)
+    depths_rise(calls, depths, later, earlier)
   }
 
-  rounds
+  depths
 }
 
 // For each call, returns the position by which everything that it needs had ended. It could have
@@ -119,10 +119,10 @@ spec fn Needs.covers(self, call: Call, number: Int) -> Bool {
     and every key in call.returned_keys { @by_key.get(key) is some(peak) and number <= peak }
 }
 
-pub spec fn are_rounds(calls: [Call], rounds: [Size]) -> Bool {
-  rounds.size <= calls.size and every later in 0..rounds.size {
+pub spec fn are_depths(calls: [Call], depths: [Size]) -> Bool {
+  depths.size <= calls.size and every later in 0..depths.size {
     every earlier in 0..later {
-      if needs_directly(calls[later], calls[earlier]) { rounds[earlier] < rounds[later] }
+      if needs_directly(calls[later], calls[earlier]) { depths[earlier] < depths[later] }
     }
   }
 }
@@ -135,17 +135,17 @@ pub spec fn are_ready_positions(calls: [Call], ends: [Size], ready: [Size]) -> B
   }
 }
 
-// Rounds rise along each direct need, so they rise along any chain of needs.
-proof fn rounds_rise(calls: [Call], rounds: [Size], later: Int, earlier: Int) {
-  require rounds.size == calls.size, are_rounds(calls, rounds)
+// Depths rise along each direct need, so they rise along any chain of needs.
+proof fn depths_rise(calls: [Call], depths: [Size], later: Int, earlier: Int) {
+  require depths.size == calls.size, are_depths(calls, depths)
   decreases max(later, 0)
-  claim if depends_on(calls, later, earlier) { rounds[earlier] < rounds[later] }
+  claim if depends_on(calls, later, earlier) { depths[earlier] < depths[later] }
 
   if 0 <= earlier < later < calls.size {
     prove every via in earlier..later {
-      if depends_on(calls, via, earlier) { rounds[earlier] < rounds[via] }
+      if depends_on(calls, via, earlier) { depths[earlier] < depths[via] }
     } by {
-      rounds_rise(calls, rounds, via, earlier)
+      depths_rise(calls, depths, via, earlier)
     }
   }
 }

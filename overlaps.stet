@@ -7,16 +7,16 @@ import ./waves { find_waves, is_reread, share_a_wave }
 
 // Has each wave of undecided reads start with an earlier read that it waited for and needn't have.
 // If there's none, its reads stay where they are, and later waves may start with them.
-pub fn find_overlaps(ends: [Size], ready: [Size], rounds: [Size], edit verdicts: [Verdict]) {
+pub fn find_overlaps(ends: [Size], ready: [Size], depths: [Size], edit verdicts: [Verdict]) {
   proved require every at, end in ends { at < end }
   claim only_advised(old verdicts, verdicts, :overlap)
   claim were_ready(old verdicts, verdicts, ready)
   claim moved_in_waves(old verdicts, verdicts, ends)
 
-  // An overlap only mixes rounds if no batch reaches across its start.
+  // An overlap only mixes depths if no batch reaches across its start.
   claim every at, verdict in verdicts {
     if (old verdicts)[at] is :undecided and verdict is :advise(advice) {
-      rounds.get(at) == rounds.get(advice.anchor) or begins_stage(verdicts, advice.anchor)
+      depths.get(at) == depths.get(advice.anchor) or begins_stage(verdicts, advice.anchor)
     }
   }
 
@@ -24,12 +24,12 @@ pub fn find_overlaps(ends: [Size], ready: [Size], rounds: [Size], edit verdicts:
   var anchors = Anchors.new()
   for wave in find_waves(ends, verdicts) {
     invariant only_advised(old verdicts, verdicts, :overlap)
-    invariant are_anchors(anchors, verdicts, rounds, is_amid_batch)
+    invariant are_anchors(anchors, verdicts, depths, is_amid_batch)
     invariant were_ready(old verdicts, verdicts, ready)
     invariant moved_in_waves(old verdicts, verdicts, ends)
 
     can_move = wave.all(at => verdicts[at] is :undecided)
-    if can_move and find_anchor(anchors, ends, ready, rounds, wave) is some(anchor) {
+    if can_move and find_anchor(anchors, ends, ready, depths, wave) is some(anchor) {
       spec before = verdicts
       for index, at in wave {
         invariant verdicts.size == before.size and every other in 0..verdicts.size {
@@ -48,15 +48,15 @@ pub fn find_overlaps(ends: [Size], ready: [Size], rounds: [Size], edit verdicts:
     }
 
     for at in wave {
-      invariant are_anchors(anchors, verdicts, rounds, is_amid_batch)
+      invariant are_anchors(anchors, verdicts, depths, is_amid_batch)
       invariant moved_in_waves(old verdicts, verdicts, ends)
-      invariant keep_rounds(old verdicts, verdicts, rounds, is_amid_batch)
+      invariant keep_depths(old verdicts, verdicts, depths, is_amid_batch)
 
       if verdicts[at] is not :undecided { continue }
       verdicts[at] = :advise(Advice { fix: :overlap, anchor: at })
 
-      // Amid a batch, one read could need it while another supplies it. Reads in one round can't.
-      anchors.add(ends, at, if is_amid_batch[at] { rounds[at] } else { none })
+      // Amid a batch, one read could need it while another supplies it. Reads at one depth can't.
+      anchors.add(ends, at, if is_amid_batch[at] { depths[at] } else { none })
     }
   }
 }
@@ -66,22 +66,22 @@ fn find_anchor(
   anchors: Anchors,
   ends: [Size],
   ready: [Size],
-  rounds: [Size],
+  depths: [Size],
   wave: [Size],
 ) -> Size? {
   claim if result is some(anchor) {
     every at in wave {
-      at < min(ready.size, rounds.size)
+      at < min(ready.size, depths.size)
         and ready[at] <= anchor < ends.size
         and ends[anchor] <= wave[0]
-        and (anchors.has(anchor, none) or anchors.has(anchor, rounds[at]))
+        and (anchors.has(anchor, none) or anchors.has(anchor, depths[at]))
     }
   }
 
   wave_ready = wave.map(at => ready[at]).max() else panic("no wave is empty")
-  wave_rounds = wave.map(at => rounds[at])
-  round = if wave_rounds.all(other => other == wave_rounds[0]) { wave_rounds[0] } else { none }
-  anchors.find(ends, wave_ready, wave[0], round)
+  wave_depths = wave.map(at => depths[at])
+  depth = if wave_depths.all(other => other == wave_depths[0]) { wave_depths[0] } else { none }
+  anchors.find(ends, wave_ready, wave[0], depth)
 }
 
 // Says whether each call comes after the first call of some batch, and no later than its last.
@@ -128,15 +128,15 @@ pub spec fn moved_in_waves(before: [Verdict], after: [Verdict], ends: [Size]) ->
   }
 }
 
-spec fn keep_rounds(
+spec fn keep_depths(
   before: [Verdict],
   after: [Verdict],
-  rounds: [Size],
+  depths: [Size],
   is_amid_batch: [Bool],
 ) -> Bool {
   after.size == before.size and every at in 0..after.size {
     if before[at] is :undecided and after[at] is :advise(advice) {
-      rounds.get(at) == rounds.get(advice.anchor) or is_amid_batch.get(advice.anchor) == false
+      depths.get(at) == depths.get(advice.anchor) or is_amid_batch.get(advice.anchor) == false
     }
   }
 }
@@ -144,14 +144,14 @@ spec fn keep_rounds(
 spec fn are_anchors(
   anchors: Anchors,
   verdicts: [Verdict],
-  rounds: [Size],
+  depths: [Size],
   is_amid_batch: [Bool],
 ) -> Bool {
   every at: Size {
-    every round: Size? {
-      if anchors.has(at, round) {
+    every depth: Size? {
+      if anchors.has(at, depth) {
         verdicts.get(at) == :advise(Advice { fix: :overlap, anchor: at })
-          and if round is none { is_amid_batch.get(at) == false } else { rounds.get(at) == round }
+          and if depth is none { is_amid_batch.get(at) == false } else { depths.get(at) == depth }
       }
     }
   }

@@ -2,12 +2,12 @@
 // in. None of this is compiled.
 //
 // The log is split into stages wherever no batch reaches across, and each call is made in the stage
-// of its leader. Within a stage, calls go in order of their rounds. An overlap that begins a stage
-// may mix rounds, but it needs nothing from that stage, so it goes first.
+// of its leader. Within a stage, calls go in order of their depths. An overlap that begins a stage
+// may mix depths, but it needs nothing from that stage, so it goes first.
 
 import ./call { Call }
 import ./findings { Finding, Verdict, are_advised }
-import ./needs { are_rounds }
+import ./needs { are_depths }
 import ./rules { Schedule, is_redundant, is_schedule, is_well_formed, needs_directly, was_ready }
 
 // The first call of the batch or overlap that a call is in, or else the call itself.
@@ -33,13 +33,13 @@ pub spec fn goes_first(verdicts: [Verdict], at: Int) -> Bool {
 }
 
 // Whether each call can be made along with its leader.
-pub spec fn follow_leaders(calls: [Call], rounds: [Size], verdicts: [Verdict]) -> Bool {
-  rounds.size == calls.size and verdicts.size == calls.size and every at in 0..calls.size {
+pub spec fn follow_leaders(calls: [Call], depths: [Size], verdicts: [Verdict]) -> Bool {
+  depths.size == calls.size and verdicts.size == calls.size and every at in 0..calls.size {
     first = leader(verdicts, at)
     first == at
       or (0 <= first < at
         and verdicts[first] == verdicts[at]
-        and (goes_first(verdicts, at) or rounds[first] == rounds[at])
+        and (goes_first(verdicts, at) or depths[first] == depths[at])
         and verdicts[at] is :advise(advice)
         and (advice.fix is :batch or was_ready(calls, at, first)))
   }
@@ -55,10 +55,10 @@ spec fn stage(verdicts: [Verdict], at: Int) -> Int {
   if at <= 0 { 0 } else if begins_stage(verdicts, at) { at } else { stage(verdicts, at - 1) }
 }
 
-// A round is a Size, so a stage has room for any of them.
-spec fn step(rounds: [Size], verdicts: [Verdict], at: Int) -> Int {
+// A depth is a Size, so a stage has room for any of them.
+spec fn step(depths: [Size], verdicts: [Verdict], at: Int) -> Int {
   stage(verdicts, leader(verdicts, at)) * (1 << 57)
-    + if goes_first(verdicts, at) { 0 } else { rounds.get(at) else 0 }
+    + if goes_first(verdicts, at) { 0 } else { depths.get(at) else 0 }
 }
 
 // Whether there are steps that rise along each need, and that each call shares with its leader.
@@ -74,16 +74,16 @@ pub spec fn fits(calls: [Call], verdicts: [Verdict], schedule: Schedule) -> Bool
   }
 }
 
-pub proof fn find_steps(calls: [Call], rounds: [Size], verdicts: [Verdict]) {
-  require follow_leaders(calls, rounds, verdicts), are_rounds(calls, rounds)
+pub proof fn find_steps(calls: [Call], depths: [Size], verdicts: [Verdict]) {
+  require follow_leaders(calls, depths, verdicts), are_depths(calls, depths)
   claim has_steps(calls, verdicts)
 
-  steps = range_list(0, calls.size).map(at => step(rounds, verdicts, at))
+  steps = range_list(0, calls.size).map(at => step(depths, verdicts, at))
 
-  // A call shares a round with its leader, unless both go first.
+  // A call shares a depth with its leader, unless both go first.
   prove every at in 0..calls.size { steps[at] == steps[leader(verdicts, at)] }
 
-  // A need is in an earlier stage, or in an earlier round of the same one.
+  // A need is in an earlier stage, or at a lesser depth in the same one.
   prove rules.meets_needs(calls, Schedule { steps })
 }
 

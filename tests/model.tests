@@ -3,8 +3,8 @@
 import roundtrips { Access, Call, Fix, Link, Report }
 import ./helpers/logs { in_turn }
 import ./helpers/plain {
-  all_needs, batchable_writes, is_before, is_ours, last_asked, longest_chains, most_in_turn,
-  new_reads, positions, saw_same_data, started_with, was_ready, with_fix,
+  all_needs, batchable_writes, is_before, is_ours, last_asked, depths_of, most_in_turn, new_reads,
+  positions, saw_same_data, started_with, was_ready, with_fix,
 }
 import ./helpers/random_logs { on_random_reports }
 import ./helpers/reports { analyze_like }
@@ -97,7 +97,7 @@ test "new reads or marked writes of one kind share a batch exactly when they're 
 ) {
   on_random_reports(seed, report => {
     calls = report.calls
-    chains = longest_chains(calls)
+    depths = depths_of(calls)
     batches = with_fix(report, :batch)
     fresh = (new_reads(calls) + batchable_writes(calls)).filter(at => is_ours(report, at))
     for a in 0..calls.size {
@@ -108,7 +108,7 @@ test "new reads or marked writes of one kind share a batch exactly when they're 
           and calls[a].tables == calls[b].tables
         is_batched = batches.any(f => f.calls.has(a) and f.calls.has(b))
         expect is_batched
-          == (fresh.has(a) and fresh.has(b) and is_one_kind and chains[a] == chains[b])
+          == (fresh.has(a) and fresh.has(b) and is_one_kind and depths[a] == depths[b])
         if is_batched and calls[a].access is :read { expect saw_same_data(calls, a, b) }
       }
     }
@@ -163,7 +163,7 @@ test "a wave starts with the first to end of the reads that it needn't have wait
 ) {
   on_random_reports(seed, report => {
     calls = report.calls
-    chains = longest_chains(calls)
+    depths = depths_of(calls)
     reads = unbatched_reads(report)
     var overlaps = Map<Int, List<Size>>()
     for position in reads {
@@ -173,7 +173,7 @@ test "a wave starts with the first to end of the reads that it needn't have wait
           reads.has(at)
             and is_before(calls, other, at)
             and was_ready(calls, at, other)
-            and (chains[at] == chains[other] or not is_amid_batch(report, other))
+            and (depths[at] == depths[other] or not is_amid_batch(report, other))
         }))
         .min_by(other => (is_amid_batch(report, other), started_by_end(calls, other)))
 
@@ -188,7 +188,7 @@ test "a wave starts with the first to end of the reads that it needn't have wait
 // This asks what a user would, and knows nothing of how overlaps are chosen.
 fn expect_no_needless_wait(report: Report) {
   calls = report.calls
-  chains = longest_chains(calls)
+  depths = depths_of(calls)
   moved = with_fix(report, :overlap).flat_map(finding => finding.calls[1..].map(at => at))
   left = unbatched_reads(report).filter(at => not moved.has(at))
   for later in left {
@@ -198,7 +198,7 @@ fn expect_no_needless_wait(report: Report) {
     for earlier in left.filter(at => is_before(calls, at, later)) {
       expect not wave.all(at => {
         was_ready(calls, at, earlier)
-          and (chains[at] == chains[earlier] or not is_amid_batch(report, earlier))
+          and (depths[at] == depths[earlier] or not is_amid_batch(report, earlier))
       })
     }
   }

@@ -86,7 +86,7 @@ test "reads aren't started together if a batch has to come between them" {
   expect analyze(in_turn([put("search", "", "user:1")] + log[1..])).findings == [batch]
 }
 
-test "reads in one round can be started together amid a batch" {
+test "reads at one depth can be started together amid a batch" {
   log = [get("users", "user:1"), get("ads"), get("news"), get("users", "user:2")]
   expect groups(:overlap, in_turn(log)) == [[1, 2]]
 }

@@ -105,14 +105,15 @@ pub fn started_with(calls: [Call], at: Int) -> List<Int> {
   all.filter(other => all.all(i => is_before(calls, i, at) == is_before(calls, i, other)))
 }
 
-pub fn longest_chains(calls: [Call]) -> List<Int> {
-  var chains = List<Int>()
+// The length of each call's longest chain of needs.
+pub fn depths_of(calls: [Call]) -> List<Int> {
+  var depths = List<Int>()
   for at in 0..calls.size {
     needed = positions(at).filter(i => needs_directly(calls, at, i))
-    chains.push(needed.map(i => chains[i] + 1).max() else 0)
+    depths.push(needed.map(i => depths[i] + 1).max() else 0)
   }
 
-  chains
+  depths
 }
 
 pub fn most_in_turn(calls: [Call], members: [Size]) -> Int {

@@ -128,12 +128,12 @@ fn row_log(edit rng: random.Rng, most_calls: Int) -> List<Call> {
 // That's left out along with a few other sites, which may repeat or have made no call.
 pub fn on_random_logs(seed: u64, check: fn([Call], [Text])) {
   var rng = random.new(seed), logs = List<List<Call>>()
-  for round in 0..22 {
-    logs.push(if round < 20 { short_log(edit rng) } else { long_log(edit rng) })
+  for n in 0..22 {
+    logs.push(if n < 20 { short_log(edit rng) } else { long_log(edit rng) })
   }
 
-  for round in 0..11 {
-    logs.push(row_log(edit rng, if round < 10 { 16 } else { 60 }))
+  for n in 0..11 {
+    logs.push(row_log(edit rng, if n < 10 { 16 } else { 60 }))
   }
 
   for log in logs {
