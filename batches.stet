@@ -27,7 +27,7 @@ pub fn find_batches(calls: [Call], depths: [Size], edit verdicts: [Verdict]) {
         and calls[at].tables == seen.tables
     }
 
-    if verdicts[position] is not :undecided | :batchable_write { continue }
+    if verdicts[position] is not :movable_read | :batchable_write { continue }
 
     kind = Kind {
       site: call.site,

@@ -5,7 +5,7 @@ import ./rules { is_before, is_in_start_order, is_well_formed, keeps_tied_calls 
 pub data Call {
   // Where the program made the call, such as "feed.stet:14". Waste is reported by site.
   site: Text,
-  // The query or the route, with its arguments left out.
+  // The query or the route, without its arguments.
   shape: Text,
   // A call that changes anything, takes or releases a lock, or ends a transaction is a write.
   access: Access,

@@ -12,9 +12,9 @@ pub type Fix = reuse | batch | overlap
 
 pub data Advice { fix: Fix, anchor: Size }
 
-// A call that's `undecided` is a read that could be moved, and that no fix has taken yet. A
-// `batchable_write` is a write that could be moved, but only by a batch.
-pub type Verdict = leave_alone | undecided | batchable_write | advise(Advice)
+// A `movable_read` may be batched or overlapped, and a `batchable_write` may only be batched. No
+// fix has taken either yet.
+pub type Verdict = leave_alone | movable_read | batchable_write | advise(Advice)
 
 // One fix, and the calls that it's for.
 pub data Finding {
@@ -107,7 +107,7 @@ pub spec fn has_all_advised(verdicts: [Verdict], positions: [Size], fix: Fix, an
 }
 
 pub spec fn may_take(fix: Fix, verdict: Verdict) -> Bool {
-  verdict is :undecided or (verdict is :batchable_write and fix is :batch)
+  verdict is :movable_read or (verdict is :batchable_write and fix is :batch)
 }
 
 // Whether a pass changed only the verdicts that this fix may take, and only to advise it.

@@ -5,7 +5,7 @@ import ./findings { Advice, Verdict, only_advised }
 import ./schedule { begins_stage }
 import ./waves { find_waves, is_reread, share_a_wave }
 
-// Has each wave of undecided reads start with an earlier read that it waited for and needn't have.
+// Has each wave of movable reads start with an earlier read that it waited for and needn't have.
 // If there's none, its reads stay where they are, and later waves may start with them.
 pub fn find_overlaps(ends: [Size], ready: [Size], depths: [Size], edit verdicts: [Verdict]) {
   proved require every at, end in ends { at < end }
@@ -15,7 +15,7 @@ pub fn find_overlaps(ends: [Size], ready: [Size], depths: [Size], edit verdicts:
 
   // An overlap only mixes depths if no batch reaches across its start.
   claim every at, verdict in verdicts {
-    if (old verdicts)[at] is :undecided and verdict is :advise(advice) {
+    if (old verdicts)[at] is :movable_read and verdict is :advise(advice) {
       depths.get(at) == depths.get(advice.anchor) or begins_stage(verdicts, advice.anchor)
     }
   }
@@ -28,7 +28,7 @@ pub fn find_overlaps(ends: [Size], ready: [Size], depths: [Size], edit verdicts:
     invariant were_ready(old verdicts, verdicts, ready)
     invariant moved_in_waves(old verdicts, verdicts, ends)
 
-    can_move = wave.all(at => verdicts[at] is :undecided)
+    can_move = wave.all(at => verdicts[at] is :movable_read)
     if can_move and find_anchor(anchors, ends, ready, depths, wave) is some(anchor) {
       spec before = verdicts
       for index, at in wave {
@@ -52,7 +52,7 @@ pub fn find_overlaps(ends: [Size], ready: [Size], depths: [Size], edit verdicts:
       invariant moved_in_waves(old verdicts, verdicts, ends)
       invariant keep_depths(old verdicts, verdicts, depths, is_amid_batch)
 
-      if verdicts[at] is not :undecided { continue }
+      if verdicts[at] is not :movable_read { continue }
       verdicts[at] = :advise(Advice { fix: :overlap, anchor: at })
 
       // Amid a batch, one read could need it while another supplies it. Reads at one depth can't.
@@ -110,7 +110,7 @@ fn find_batch_spans(verdicts: [Verdict]) -> List<Bool> {
 // Whether each call that was put in an overlap was ready when its first call started.
 pub spec fn were_ready(before: [Verdict], after: [Verdict], ready: [Size]) -> Bool {
   after.size == before.size and every at in 0..after.size {
-    if before[at] is :undecided and after[at] is :advise(advice) {
+    if before[at] is :movable_read and after[at] is :advise(advice) {
       (advice.anchor == at or (advice.anchor < at < ready.size and ready[at] <= advice.anchor))
         and after[advice.anchor] == after[at]
     }
@@ -120,7 +120,7 @@ pub spec fn were_ready(before: [Verdict], after: [Verdict], ready: [Size]) -> Bo
 // Whether each call that was moved took the rest of its wave along.
 pub spec fn moved_in_waves(before: [Verdict], after: [Verdict], ends: [Size]) -> Bool {
   after.size == before.size and every at in 0..after.size {
-    if before[at] is :undecided and after[at] is :advise(advice) and advice.anchor != at {
+    if before[at] is :movable_read and after[at] is :advise(advice) and advice.anchor != at {
       every other in 0..after.size {
         if share_a_wave(ends, at, other) { after[other] == after[at] or is_reread(before, other) }
       }
@@ -135,7 +135,7 @@ spec fn keep_depths(
   is_amid_batch: [Bool],
 ) -> Bool {
   after.size == before.size and every at in 0..after.size {
-    if before[at] is :undecided and after[at] is :advise(advice) {
+    if before[at] is :movable_read and after[at] is :advise(advice) {
       depths.get(at) == depths.get(advice.anchor) or is_amid_batch.get(advice.anchor) == false
     }
   }

@@ -48,7 +48,7 @@ pub fn find_rereads(calls: [Call], versions: [Size?]) -> List<Verdict> {
     match originals.get(question) {
       none => {
         originals[question] = position
-        verdicts.push(:undecided)
+        verdicts.push(:movable_read)
       }
       some(original) if calls[original].returned_keys == call.returned_keys => {
         verdicts.push(:advise(Advice { fix: :reuse, anchor: original }))
@@ -70,7 +70,7 @@ pub spec fn is_reread_verdict(calls: [Call], versions: [Size?], at: Int, verdict
   match verdict {
     :leave_alone => true
     :batchable_write => false
-    :undecided => 0 <= at < versions.size and versions[at] is not none
+    :movable_read => 0 <= at < versions.size and versions[at] is not none
     :advise(advice) => advice.fix is :reuse
       and advice.anchor < at < min(calls.size, versions.size)
       and versions[at] is not none

@@ -4,7 +4,7 @@
 import ./findings { Verdict }
 import ./rules { is_ascending }
 
-// Splits the log wherever a call had ended. Rereads are left out, since they won't be made.
+// Splits the log wherever a call had ended. Rereads are skipped, since they won't be made.
 pub fn find_waves(ends: [Size], verdicts: [Verdict]) -> List<List<Size>> {
   claim every wave in result { is_whole_wave(ends, verdicts, wave) }
 

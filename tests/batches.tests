@@ -55,7 +55,7 @@ test "a key that two results had may have come from either" {
   expect groups(:batch, in_turn(log)) == []
 }
 
-test "an echoed argument looks like a need until it's left out" {
+test "an echoed argument looks like a need until it's dropped" {
   log = in_turn([get("users", "shop:1 user:1", "shop:1"), get("users", "shop:1 user:2", "shop:1")])
   expect groups(:batch, log) == []
   expect groups(:batch, log.map(call => call.without_echoes())) == [[0, 1]]

@@ -32,7 +32,7 @@ test "a result that's still arriving can supply an argument" {
   expect analyze(log).links[1] == [Link { key: "user:7", supplier: 0 }]
 }
 
-test "echoes can be left out of a result" {
+test "echoes can be dropped from a result" {
   call = get("users", "shop:1 user:7", "user:7 team:2 shop:1")
   expect call.without_echoes() == get("users", "shop:1 user:7", "team:2")
 }
