@@ -1,7 +1,7 @@
 // Gives each call its verdict, and says what's true of every call that's advised.
 
 import ./batches
-import ./call { Call, are_ends }
+import ./call { Call }
 import ./findings { Advice, Verdict }
 import ./left_out
 import ./needs
@@ -12,6 +12,7 @@ import ./rules {
   saw_same_data, started_together, was_ready,
 }
 import ./schedule
+import ./timeline { are_ends }
 import ./versions
 import ./waves
 import ./writes

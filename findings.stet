@@ -1,8 +1,9 @@
 // Each call gets one verdict, and the calls that share a verdict make up a finding. That's what
 // keeps a call from being counted twice.
 
-import ./call { Access, Call, are_ends }
+import ./call { Access, Call }
 import ./rules { counts_calls_once, has_exact_saving, is_ascending, is_still_made, share_no_calls }
+import ./timeline { are_ends }
 import ./waits { find_waits }
 
 // - reuse: The calls repeat an earlier read, and could use its result.

@@ -3,9 +3,10 @@
 //
 // There can be a need between every pair of calls, so they're never listed.
 
-import ./call { Call, are_ends }
+import ./call { Call }
 import ./peaks { Peaks }
 import ./rules { depends_on, needs_directly }
+import ./timeline { are_ends }
 
 // Keeps a number for each call so far, to find the highest among those that a new call needs.
 type Needs { by_key: Map<Text, Size>, reads: Peaks, writes: Peaks }

@@ -9,16 +9,18 @@ import ./call
 import ./findings
 import ./left_out
 import ./links
+import ./refusals
 import ./rules
 import ./savings
 import ./schedule
 import ./sites
+import ./timeline
 
 pub type Call = call.Call
 pub type Access = call.Access
 pub type Row = call.Row
-pub type FinishedBeforeStart = call.FinishedBeforeStart
-pub type UnlistedTable = call.UnlistedTable
+pub type FinishedBeforeStart = refusals.FinishedBeforeStart
+pub type UnlistedTable = refusals.UnlistedTable
 pub type Link = links.Link
 pub type Fix = findings.Fix
 pub type Finding = findings.Finding
@@ -208,8 +210,9 @@ pub fn analyze(log: [Call], leave_out: [Text] = []) -> Report
     every finding in result.findings { rules.counts_calls_once(finding) }
   }
 
-  calls = call.in_start_order(log)
-  ends = call.find_ends(calls)
+  refusals.refuse_bad_calls(log)
+  calls = timeline.in_start_order(log)
+  ends = timeline.find_ends(calls)
   left_out_sites = left_out.find_left_out_sites(calls, leave_out)
   verdicts = advice.find_verdicts(calls, ends, left_out_sites)
   found = findings.gather_findings(calls, verdicts, ends)

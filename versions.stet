@@ -1,8 +1,9 @@
 // Works out which reads saw the same data.
 
-import ./call { Call, are_ends }
+import ./call { Call }
 import ./peaks { Peaks }
-import ./rules { share_data, writes_data_of }
+import ./rules { writes_data_of }
+import ./timeline { are_ends, find_next_among }
 
 // Returns the version of the data that each read saw, which is the position by which all earlier
 // writes to its data had ended. A write has no version, and nor has a read that ran at the same
@@ -25,29 +26,6 @@ pub fn find_versions(calls: [Call], ends: [Size]) -> List<Size?> {
   }
 
   versions
-}
-
-// For each call, returns the position of the next call to its data that counts, or the log's size.
-pub fn find_next_among(calls: [Call], counts: pure fn(Call) -> Bool) -> List<Size> {
-  claim result.size == calls.size
-  claim every at in 0..calls.size {
-    every later in at + 1..calls.size {
-      if counts(calls[later]) and share_data(calls[later], calls[at]) { result[at] <= later }
-    }
-  }
-
-  // The nearest call is the one that's farthest from the end of the log.
-  var distances = Peaks.new(), next_calls = List<Size>.filled(calls.size, 0)
-  for position, call in reverse calls {
-    invariant every later in position..calls.size {
-      if counts(calls[later]) { distances.covers(calls[later], calls.size - later) }
-    }
-
-    next_calls[position] = calls.size - distances.highest(call)
-    if counts(call) { distances.note(call, calls.size - position) }
-  }
-
-  next_calls
 }
 
 // Whether these are the versions of the first `count` calls.

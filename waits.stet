@@ -1,7 +1,8 @@
 // Counts the waits that starting a group of calls together would save.
 
-import ./call { Call, are_ends }
+import ./call { Call }
 import ./rules { all_waited, is_ascending, is_before, is_most_in_turn, ran_in_turn }
+import ./timeline { are_ends }
 
 // Finds the most calls of a group that ran one after another, and returns one call for each wait
 // between them. Calls that already ran side by side have no wait to save.

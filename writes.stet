@@ -1,10 +1,10 @@
 // Finds the writes that a batch may take.
 
-import ./call { Call, are_ends }
+import ./call { Call }
 import ./findings { Verdict }
 import ./peaks { Peaks }
 import ./rules { is_marked_write, ran_alone }
-import ./versions { find_next_among }
+import ./timeline { are_ends, find_next_among }
 
 // A marked write is only moved if nothing else touched its data while it ran, since the log can't
 // say which of two such calls came first.
