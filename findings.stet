@@ -82,7 +82,10 @@ pub fn gather_findings(calls: [Call], verdicts: [Verdict], ends: [Size]) -> List
       :overlap => find_waits(calls, ends, members)
     }
 
+    // `find_overlaps` starts an overlap at each read that stays where it is. One that no other read
+    // joined saves nothing, so it isn't a finding.
     if saved.is_empty() { continue }
+
     access = calls[members[0]].access
     findings.push(Finding { fix: advice.fix, access, anchor: advice.anchor, calls: members, saved })
   }

@@ -4,7 +4,7 @@
 // There can be a need between every pair of calls, so they're never listed.
 
 import ./call { Call }
-import ./peaks { Peaks }
+import ./peaks { Peaks, raise }
 import ./rules { depends_on, needs_directly }
 import ./timeline { are_ends }
 
@@ -37,8 +37,7 @@ fn Needs.note(edit self, call: Call, number: Size) {
       @by_key.get(done) is some(now) and number <= now
     }
 
-    edit peak = @by_key.get_or_insert(key, 0)
-    peak = max(peak, number)
+    raise(edit @by_key, key, number)
   }
 }
 

@@ -53,6 +53,9 @@ pub fn find_overlaps(ends: [Size], ready: [Size], depths: [Size], edit verdicts:
       invariant keep_depths(old verdicts, verdicts, depths, is_amid_batch)
 
       if verdicts[at] is not :movable_read { continue }
+
+      // A finding is the calls that share a verdict, so a read that stays is given the verdict that
+      // any later wave would get by joining it. If none does, `gather_findings` drops it.
       verdicts[at] = :advise(Advice { fix: :overlap, anchor: at })
 
       // Amid a batch, one read could need it while another supplies it. Reads at one depth can't.

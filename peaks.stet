@@ -36,7 +36,8 @@ pub fn Peaks.note(edit self, call: Call, number: Size) {
   }
 }
 
-fn raise<K: Key + Copy + Owned>(edit peaks: Map<K, Size>, key: K, number: Size) {
+// Makes a key's number at least this high.
+pub fn raise<K: Key + Copy + Owned>(edit peaks: Map<K, Size>, key: K, number: Size) {
   edit peak = peaks.get_or_insert(key, 0)
   peak = max(peak, number)
 }

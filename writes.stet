@@ -16,13 +16,12 @@ pub fn find_batchable_writes(calls: [Call], ends: [Size], edit verdicts: [Verdic
   }
 
   // A log with no marks needn't pay for these passes.
-  if not calls.any(call => call.access is :write and call.is_batchable) { return }
+  if not calls.any(is_marked) { return }
 
   next_calls = find_next_among(calls, _ => true)
   var earlier_ends = Peaks.new()
   for position, call in calls {
-    if call.access is :write
-        and call.is_batchable
+    if is_marked(call)
         and earlier_ends.highest(call) <= position
         and ends[position] <= next_calls[position] {
       verdicts[position] = :batchable_write
@@ -31,3 +30,6 @@ pub fn find_batchable_writes(calls: [Call], ends: [Size], edit verdicts: [Verdic
     earlier_ends.note(call, ends[position])
   }
 }
+
+// The claims use `is_marked_write`, which is kept apart so that one slip can't change both.
+fn is_marked(call: Call) -> Bool { call.access is :write and call.is_batchable }
