@@ -43,7 +43,7 @@ pub type Report {
   pub readonly findings: List<Finding>,
 }
   // `sites` relies on this to name a batch's sources.
-  claim rules.batches_are_of_one_kind(@calls, @findings)
+  claim rules.batches_fit_one_saving(@calls, @findings)
 
 // Examines the calls that one page, request or job made. They may be in any order, but those that
 // started at the same time are taken to have been made in the order given. Calls at the sites in

@@ -155,7 +155,7 @@ pub spec fn are_one_kind(calls: [Call], a: Int, b: Int) -> Bool {
 }
 
 // Whether each batch's calls all belong to the saving that its round trips are counted in.
-pub spec fn batches_are_of_one_kind(calls: [Call], findings: [Finding]) -> Bool {
+pub spec fn batches_fit_one_saving(calls: [Call], findings: [Finding]) -> Bool {
   every finding in findings {
     if finding.fix is :batch {
       every position in finding.calls {
@@ -179,7 +179,9 @@ pub spec fn is_first_bad_call(log: [Call], position: Size, site: Text) -> Bool {
 
 // Whether a call's times are right, but it names a row of this table and doesn't list it.
 pub spec fn only_lacks_table(call: Call, name: Text) -> Bool {
-  call.start <= call.finish and not call.tables.has(name) and not may_touch_all_of(call, name)
+  call.start <= call.finish
+    and not call.tables.has(name)
+    and any row in call.rows { row.table == name }
 }
 
 pub spec fn is_in_start_order(calls: [Call]) -> Bool {
@@ -397,13 +399,13 @@ pub spec fn counts_every_site(calls: [Call], left_out: Set<Text>, sites: [Site])
 
 pub spec fn waste_of(findings: [Finding]) -> Int { findings.sum(finding => finding.saved.size) }
 
-// How many of these calls were made at a site.
-pub spec fn count_at(calls: [Call], positions: [Size], site: Text) -> Int {
-  positions.count(position => position < calls.size and calls[position].site == site)
+// How many of these saved calls were made at a site.
+pub spec fn waste_among(calls: [Call], saved: [Size], site: Text) -> Int {
+  saved.count(position => position < calls.size and calls[position].site == site)
 }
 
 pub spec fn waste_at(calls: [Call], findings: [Finding], site: Text) -> Int {
-  findings.sum(finding => count_at(calls, finding.saved, site))
+  findings.sum(finding => waste_among(calls, finding.saved, site))
 }
 
 pub spec fn listed_waste(site: Site) -> Int { site.savings.sum(saving => saving.round_trips) }

@@ -4,7 +4,7 @@ import ./call { Access, Call }
 import ./findings { Finding, Fix }
 import ./links { Link }
 import ./related { find_related_sites }
-import ./rules { batches_are_of_one_kind, counts_its_fixes, names_only_sources, waste_at }
+import ./rules { batches_fit_one_saving, counts_its_fixes, names_only_sources, waste_at }
 import ./shares { shared_at, split_into_shares }
 import ./wording { describe_saving }
 
@@ -30,7 +30,7 @@ pub data SiteSaving { site: Str, saving: Saving }
 
 // Returns the savings in the order that the findings first add to them.
 pub fn add_up_savings(calls: [Call], links: [List<Link>], findings: [Finding]) -> List<SiteSaving> {
-  proved require batches_are_of_one_kind(calls, findings)
+  proved require batches_fit_one_saving(calls, findings)
   claim every site: Text { saved_at(result, site) == waste_at(calls, findings, site) }
   claim every entry in result { counts_its_fixes(calls, findings, entry.site, entry.saving) }
   claim every entry in result {

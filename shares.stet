@@ -3,7 +3,7 @@
 
 import ./call { Access, Call }
 import ./findings { Finding, Fix }
-import ./rules { count_at, fixes_at, has_call_like, waste_at }
+import ./rules { fixes_at, has_call_like, waste_among, waste_at }
 
 // A report has one saving for each site, shape, fix and access.
 pub data SavingKey { site: Str, shape: Str, fix: Fix, access: Access }
@@ -42,7 +42,8 @@ pub fn split_into_shares(calls: [Call], findings: [Finding]) -> Map<SavingKey, L
     for index, position in finding.saved {
       invariant every site: Text {
         shared_at(by_saving.entry_list(), site)
-          == waste_at(calls, findings[..at], site) + count_at(calls, finding.saved[..index], site)
+          == waste_at(calls, findings[..at], site)
+            + waste_among(calls, finding.saved[..index], site)
       }
 
       invariant every key, shares in by_saving { are_shares_of(calls, findings, key, shares) }

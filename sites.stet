@@ -5,7 +5,7 @@ import ./call { Call }
 import ./findings { Finding }
 import ./links { Link }
 import ./rules {
-  batches_are_of_one_kind, calls_at, counts_every_site, counts_its_fixes, has_own_waste,
+  batches_fit_one_saving, calls_at, counts_every_site, counts_its_fixes, has_own_waste,
   is_most_wasteful_first, listed_waste, names_only_sources,
 }
 import ./savings { Saving, SiteSaving, add_up_savings, saved_at }
@@ -26,7 +26,7 @@ pub fn tally_sites(
   links: [List<Link>],
   findings: [Finding],
 ) -> List<Site> {
-  proved require batches_are_of_one_kind(calls, findings)
+  proved require batches_fit_one_saving(calls, findings)
   claim counts_every_site(calls, left_out, result)
   claim every site in result { has_own_waste(calls, findings, site) }
   claim is_most_wasteful_first(result)
