@@ -1,0 +1,13 @@
+// The terms for "Only the listed sites are left out".
+
+part of rules
+
+pub spec fn are_left_out(calls: [Call], listed: [Text], sites: Set<Text>) -> Bool {
+  every site: Text {
+    sites.has(site) == (listed.has(site) and any call in calls { call.site == site })
+  }
+}
+
+pub spec fn count_ours(calls: [Call], left_out: Set<Text>) -> Int {
+  calls.count(call => not left_out.has(call.site))
+}
