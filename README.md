@@ -187,43 +187,50 @@ A `Budget` has `max_calls`, and may have `max_calls_per_site` and `max_waste`. S
 A million calls take one to four seconds, even if each names a row or a thousand sites are left out, and up to seven if each has its own site.
 
 ## What's proved
-These hold for every report. The claims are in [roundtrips.stet](roundtrips.stet) and [proved.stet](proved.stet), and their terms are in [rules.stet](rules.stet). They're about the values in a report and its `sites()`. Its text is only tested.
+These promises hold for the values in every report and its `sites()`. To find a promise's claim, search [roundtrips.stet](roundtrips.stet) for its label. Each heading links to the terms that its claims use. Those build on [rules.stet](rules.stet), except that [rules/rows.stet](rules/rows.stet) says afresh what it means to touch a row.
+
+**[The log is read as it was given](rules/log.stet)**
+- *Refusals:* A log is refused exactly when a call finished before it started, or names a row of a table that it doesn't list. The failure gives the first such call's site, and its position in the log that you passed. A call with both faults is refused for its times.
+- *Order:* The report has exactly the calls that it was given, in order of start time, and ties keep their order.
+- *Links:* Each argument that an earlier call returned is linked to the first call that did, and there are no other links.
+
+**[A reuse is safe](rules/reuse.stet)**
+- *Same answer:* A read is only called redundant if it's identical to an earlier one, and no write that may have touched its rows ran between them or during either.
+- *Original kept:* That earlier read is never called redundant itself, so it's still made.
+
+**[A batch is safe](rules/batch.stet)**
+- *One kind:* Its calls share a site, a shape and tables, and are all reads or all writes.
+- *No write between:* No write came between two of them if it touched the data of both.
+
+**[An overlap is safe](rules/overlap.stet)**
+- *Ready:* A read is only told to start with another if all that it directly needs had finished when that one started.
+- *Whole waits:* Calls that were started with no finish between them are moved all at once, apart from reused reads.
+
+**[Every fix is safe](rules/every_fix.stet)**
+- *Anchors:* The `anchor` of a batch or an overlap is its first call.
+- *Independence:* No call in a batch or an overlap needs another in it, directly or by way of other calls.
+- *Writes:* A read gets no fix if it ran at the same time as a write to its data. A write's only fix is a batch, and only if it's marked and no other call to its data ran at the same time.
+- *Locks:* No fix reaches across an unmarked write that lists no tables. A fix's calls, and any read that they reuse, were all over before it began or all began after it was over.
+- *All together:* All of the fixes can be made together, with each batch and each overlap as one step. Every call then still comes after all that it needs, and a reused result arrives in time. Every write is made exactly once, each row gets its writes in the same order, and every read sees the same writes as before.
+
+**[The numbers add up](rules/numbers.stet)**
+- *Exact savings:* A reuse saves each of its calls, and a batch all but its first. An overlap saves one fewer than its longest run of calls that were made one after another, and each call that it saves started after another in it had finished.
+- *Counted once:* No call is in two findings, or is counted twice in one. `waste()` is the total of the findings' savings.
+- *Sites:* `sites()` lists each site once if it made a call and isn't left out. Each has its own number of calls and its own total of waste, and the most wasteful come first.
+- *Budget:* `check` passes exactly when the number of calls, the waste that was found and the number of calls at each site are within their limits. Calls that are left out aren't counted.
+
+**[Only the listed sites are left out](rules/left_out.stet)**
+- *Just those listed:* A call is left out exactly when its site is listed. `left_out_count()` is the number of those calls, and `call_count()` is the number of the rest.
+- *No advice:* A call that's left out is never waste, and is in no batch or overlap.
+- *No other effect:* If no call is left out, the report is the same as with no list. Two lists that leave out the same calls give the same report. These claims are in [proved.stet](proved.stet).
+
+**[A saving doesn't mislead](rules/savings.stet)**
+- *Fix count:* A saving's `fix_count` is 1 for a reuse, and otherwise the number of findings that its round trips come from.
+- *Sources:* Each of a batch saving's `related_sites` supplied an item to one of that saving's batches.
 
 A call *needs* an earlier one that returned one of its arguments, or that touched the same data if either is a write. *Earlier* goes by start time, and then by the log's order.
 
-**The advice is safe.**
-- A read is only called redundant if it's identical to an earlier one, and no write that may have touched its rows ran between them or during either. That earlier read is never called redundant itself, so it's still made.
-- A batch's calls share a site, a shape and tables, and are all reads or all writes. No write came between two of them if it touched the data of both.
-- No call in a batch or an overlap needs another in it, directly or by way of other calls.
-- A read is only told to start with another if all that it directly needs had finished when that one started.
-- A read gets no fix if it ran at the same time as a write to its data.
-- A write's only fix is a batch, and only if it's marked and no other call to its data ran at the same time.
-- No fix reaches across a lock or an unlock that's recorded as an unmarked write with no tables. A fix's calls, and any read that they reuse, were all over before it began or all began after it was over.
-- All of the fixes can be made together, with each batch and each overlap as one step. Every call then still comes after all that it needs, and a reused result arrives in time. Every write is made exactly once, each row gets its writes in the same order, and every read sees the same writes as before.
-
-To make the fixes, you may have to move other calls too. That includes writes to different rows, and calls that are left out, which you may not be able to move.
-
-**The numbers add up.**
-- A reuse saves each of its calls, and a batch all but its first.
-- An overlap saves one fewer than its longest run of calls that were made one after another. Each call that it saves started after another in it had finished.
-- An overlap moves calls that were started together all at once, apart from reused reads. The log only shows them as started together if no call finished between their starts. If an unrelated one did, the overlap may count a wait that your program would still have.
-- No call is in two findings, or is counted twice in one. `waste()` is the total of the findings' savings.
-- `sites()` lists each site once if it made a call and isn't left out. Each has its own number of calls and its own total of waste, and the most wasteful come first.
-- `check` passes exactly when the number of calls, the waste that was found and the number of calls at each site are within their limits. Calls that are left out aren't counted.
-
-**A saving doesn't mislead.**
-- The `fix_count` of a batch's or an overlap's saving is the number of findings that its round trips come from.
-- Each of a batch saving's `related_sites` supplied an item to one of that saving's batches. That is, some call of the batch has an argument that's linked to that site, and that not all of the batch's calls pass. That none is missing, their order, and the sites of a reuse or an overlap are only tested.
-
-**Only the listed sites are left out.**
-- A call is left out exactly when its site is listed. `left_out_count()` is the number of those calls, and `call_count()` is the number of the rest.
-- A call that's left out is never waste, and is in no batch or overlap.
-- If no call is left out, the report is the same as with no list. Two lists that leave out the same calls give the same report.
-
-**The log is read as it was given.**
-- The report has exactly the calls that it was given, in order of start time, and ties keep their order.
-- A log is refused exactly when a call finished before it started, or names a row of a table that it doesn't list. The failure gives the first such call's site, and its position in the log that you passed. A call with both faults is refused for its times.
-- Each argument that an earlier call returned is linked to the first call that did, and there are no other links.
+The log only shows calls as started together if no call finished between their starts. If an unrelated one did, an overlap may count a wait that your program would still have. To make the fixes, you may have to move other calls too. That includes writes to different rows, and calls that are left out, which you may not be able to move.
 
 The proofs stop at the log, so they know nothing of a need, a write or a row that wasn't recorded. They don't show that the package never panics, or how long it takes.
 

@@ -1,4 +1,4 @@
-// Rules that compare two reports.
+// The claims for README.md's promise "No other effect", which compares two reports.
 
 import ./left_out
 import ./roundtrips { Call, analyze }

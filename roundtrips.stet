@@ -1,5 +1,7 @@
 // Examines a log of calls to a backend for per-item fetches, repeated reads and needless waiting,
 // and checks them against a call budget.
+//
+// The claims here have the headings and the labels that README.md gives its promises.
 
 pub module
 
@@ -50,9 +52,10 @@ pub type Report {
 // `leave_out` get no fix, and count toward no limit.
 pub fn analyze(log: [Call], leave_out: [Text] = []) -> Report
     fails FinishedBeforeStart | UnlistedTable {
-  claim succeeds == every entry in log { rules.is_well_formed(entry) }
+  // ## The log is read as it was given (rules/log.stet)
 
-  // The first bad call is reported, and for its times if those are backward.
+  // Refusals: the first bad call is reported, and for its times if those are backward.
+  claim succeeds == every entry in log { rules.is_well_formed(entry) }
   claim if fails FinishedBeforeStart(e) {
     rules.is_first_bad_call(log, e.position, e.site)
       and log[e.position].finish < log[e.position].start
@@ -63,151 +66,87 @@ pub fn analyze(log: [Call], leave_out: [Text] = []) -> Report
       and rules.only_lacks_table(log[e.position], e.table)
   }
 
+  // Order: the report has the same calls by start time, and ties keep their order.
   claim if succeeds {
     is_permutation(result.calls, log) and rules.is_in_start_order(result.calls)
   }
 
   claim if succeeds { rules.keeps_tied_calls(result.calls, log) }
 
-  // The sites that are left out are just those that were listed and made a call.
-  claim if succeeds { rules.are_left_out(log, leave_out, result.left_out_sites) }
-
-  // A call at a listed site is never waste. Nor is it in any fix, so nothing is started with it.
-  claim if succeeds {
-    every finding in result.findings {
-      every position in finding.calls {
-        position < result.calls.size and not leave_out.has(result.calls[position].site)
-      }
-    }
-  }
-
-  // Each argument that an earlier call returned is linked to the first such call, and no other is.
+  // Links: each argument that an earlier call returned is linked to the first call that did.
   claim if succeeds { rules.are_all_linked(result.calls, result.links) }
 
-  // A read is never called redundant if a write to the same data came between.
+  // ## A reuse is safe (rules/reuse.stet, rules/rows.stet)
+
+  // Same answer: no write to a reread's data came between, nor one that may touch any of its rows.
+  claim if succeeds { rules.reuses_are_redundant(result.calls, result.findings) }
   claim if succeeds {
-    every finding in result.findings {
-      if finding.fix is :reuse {
-        every position in finding.calls {
-          rules.is_redundant(result.calls, finding.anchor, position)
-        }
-      }
-    }
+    rules.reused_rows_were_unchanged(result.calls, result.findings)
   }
 
-  // Nor if a write that may have touched any one of its rows did.
+  // Original kept: the read whose result is reused is still made.
+  claim if succeeds { rules.originals_are_still_made(result.findings) }
+
+  // ## A batch is safe (rules/batch.stet)
+
+  // One kind: its calls share a site, a shape and tables, and are all reads or all writes.
+  claim if succeeds { rules.batches_are_of_one_kind(result.calls, result.findings) }
+
+  // No write between: none came between two of its calls and touched the data of both.
+  claim if succeeds { rules.batches_span_no_write(result.calls, result.findings) }
+
+  // ## An overlap is safe (rules/overlap.stet)
+
+  // Ready: each later call had all that it needed when the first one started.
+  claim if succeeds { rules.overlaps_were_ready(result.calls, result.findings) }
+
+  // Whole waits: no call is left behind to make a wait that the overlap counts.
   claim if succeeds {
-    every finding in result.findings {
-      if finding.fix is :reuse {
-        every position in finding.calls {
-          rules.rows_were_unchanged(result.calls, finding.anchor, position)
-        }
-      }
-    }
+    rules.overlaps_leave_none_waiting(result.calls, result.findings)
   }
 
-  // No fix reaches across a lock or an unlock.
+  // ## Every fix is safe (rules/every_fix.stet, rules/rows.stet)
+
+  // Anchors: a batch or an overlap is anchored at its first call.
+  claim if succeeds { rules.are_anchored_at_first_calls(result.findings) }
+
+  // Independence: calls are never batched or started together when one needs another.
+  claim if succeeds {
+    rules.join_only_independent_calls(result.calls, result.findings)
+  }
+
+  // Writes: no call gets a fix if it raced a write. A write is only batched, so none is dropped.
+  claim if succeeds { rules.respect_writes(result.calls, result.findings) }
+
+  // Locks: no fix reaches across a lock or an unlock.
   claim if succeeds {
     every finding in result.findings { rules.crosses_no_lock(result.calls, finding) }
   }
 
-  // No write is dropped.
-  claim if succeeds {
-    every position, entry in result.calls {
-      if entry.access is :write { rules.is_still_made(result.findings, position) }
-    }
-  }
+  // All together: with every fix made, needs are met and each row sees the same writes.
+  claim if succeeds { rules.can_all_be_made(result.calls, result.findings) }
 
-  // The read whose result is to be reused is still made.
-  claim if succeeds {
-    every finding in result.findings {
-      if finding.fix is :reuse { rules.is_still_made(result.findings, finding.anchor) }
-    }
-  }
+  // ## The numbers add up (rules/numbers.stet)
 
-  // A batch's calls share a site, a shape and tables, and are all reads or all writes. No write
-  // came between two of them if it touched the data of both.
-  claim if succeeds {
-    every finding in result.findings {
-      if finding.fix is :batch {
-        every position in finding.calls {
-          rules.are_one_kind(result.calls, finding.anchor, position)
-            and every other in finding.calls {
-              other == position or rules.have_no_write_between(result.calls, other, position)
-            }
-        }
-      }
-    }
-  }
-
-  // Each later call of an overlap had all that it needed when the first one started.
-  claim if succeeds {
-    every finding in result.findings {
-      if finding.fix is :overlap {
-        every position in finding.calls {
-          position == finding.anchor or rules.was_ready(result.calls, position, finding.anchor)
-        }
-      }
-    }
-  }
-
-  // An overlap does away with each wait that it counts, and leaves no call behind to make it
-  // anyway.
-  claim if succeeds {
-    every finding in result.findings {
-      if finding.fix is :overlap {
-        every position in finding.calls {
-          position == finding.anchor
-            or rules.leaves_none_waiting(result.calls, result.findings, finding, position)
-        }
-      }
-    }
-  }
-
-  // A read is only moved or dropped if it overlapped no write to its data. A write is only ever
-  // batched, and only if it's marked and overlapped no other call to its data.
-  claim if succeeds {
-    every finding in result.findings {
-      every position in finding.calls {
-        position < result.calls.size
-          and result.calls[position].access == finding.access
-          and match finding.access {
-            :read => rules.saw_same_data(result.calls, position, position)
-            :write => finding.fix is :batch
-              and result.calls[position].is_batchable
-              and rules.ran_alone(result.calls, position)
-          }
-      }
-    }
-  }
-
-  // Calls are never suggested for one batch, or to start together, when one needs another.
-  claim if succeeds {
-    every finding in result.findings {
-      if finding.fix is :batch | :overlap { rules.are_independent(result.calls, finding.calls) }
-    }
-  }
-
-  // Each fix saves exactly what it says.
+  // Exact savings: each fix saves what it says.
   claim if succeeds {
     every finding in result.findings { rules.has_exact_saving(result.calls, finding) }
   }
 
-  // A batch or an overlap is anchored at its first call.
-  claim if succeeds {
-    every finding in result.findings {
-      if finding.fix is :batch | :overlap { finding.calls.first() == finding.anchor }
-    }
-  }
-
-  // All of the fixes can be made together, and no call is then left waiting for itself. Each
-  // row still gets its writes in order, and each read sees what it saw before.
-  claim if succeeds { rules.can_all_be_made(result.calls, result.findings) }
-
-  // No call is counted toward more than one saving.
+  // Counted once: no call is counted toward more than one saving.
   claim if succeeds { rules.share_no_calls(result.findings) }
   claim if succeeds {
     every finding in result.findings { rules.counts_calls_once(finding) }
+  }
+
+  // ## Only the listed sites are left out (rules/left_out.stet)
+
+  // Just those listed: a site is left out exactly when it was listed and made a call.
+  claim if succeeds { rules.are_left_out(log, leave_out, result.left_out_sites) }
+
+  // No advice: a call at a listed site is in no fix, so it's never waste.
+  claim if succeeds {
+    rules.fix_no_listed_site(result.calls, result.findings, leave_out)
   }
 
   refusals.refuse_bad_calls(log)
@@ -240,6 +179,7 @@ pub fn analyze(log: [Call], leave_out: [Text] = []) -> Report
 
 // The number of calls, apart from those that are left out.
 pub fn Report.call_count(self) -> Size {
+  // Just those listed (rules/left_out.stet).
   claim result == rules.count_ours(@calls, @left_out_sites)
 
   @calls.size - @left_out_count()
@@ -247,6 +187,7 @@ pub fn Report.call_count(self) -> Size {
 
 // The number of calls that are left out.
 pub fn Report.left_out_count(self) -> Size {
+  // Just those listed (rules/left_out.stet).
   claim result == @calls.size - rules.count_ours(@calls, @left_out_sites)
 
   @calls.count(entry => @left_out_sites.has(entry.site))
@@ -254,6 +195,7 @@ pub fn Report.left_out_count(self) -> Size {
 
 // The round trips that all of the fixes would save together.
 pub fn Report.waste(self) -> Size {
+  // Counted once (rules/numbers.stet).
   claim result == rules.waste_of(@findings)
 
   @findings.sum(finding => finding.saved.size)
@@ -262,16 +204,21 @@ pub fn Report.waste(self) -> Size {
 // Every site that made a call and isn't left out, and what could be saved there, with the most
 // wasteful first.
 pub fn Report.sites(self) -> List<Site> {
+  // ## The numbers add up (rules/numbers.stet)
+
+  // Sites: each is listed once, with its own calls and its own waste.
   claim rules.counts_every_site(@calls, @left_out_sites, result)
   claim every site in result { rules.has_own_waste(@calls, @findings, site) }
   claim rules.is_most_wasteful_first(result)
 
-  // A line never has several batches or overlaps as one.
+  // ## A saving doesn't mislead (rules/savings.stet)
+
+  // Fix count: a line never shows several batches or overlaps as one.
   claim every site in result {
     every saving in site.savings { rules.counts_its_fixes(@calls, @findings, site.name, saving) }
   }
 
-  // A batch's line never names a source that supplied none of its items.
+  // Sources: a batch's line never names a source that supplied none of its items.
   claim every site in result {
     every saving in site.savings {
       rules.names_only_sources(@calls, @links, @findings, site.name, saving)
@@ -283,6 +230,7 @@ pub fn Report.sites(self) -> List<Site> {
 
 // Fails with every limit that the log is over, if there are any.
 pub fn Report.check(self, limits: Budget) fails OverBudget {
+  // Budget (rules/numbers.stet).
   claim succeeds == rules.is_within(limits, @calls, @left_out_sites, @findings)
 
   breaches = limits.breaches(@call_count(), @waste(), @sites())

@@ -2,6 +2,14 @@
 
 part of rules
 
+pub spec fn batches_are_of_one_kind(calls: [Call], findings: [Finding]) -> Bool {
+  every finding in findings {
+    if finding.fix is :batch {
+      every position in finding.calls { are_one_kind(calls, finding.anchor, position) }
+    }
+  }
+}
+
 pub spec fn are_one_kind(calls: [Call], a: Int, b: Int) -> Bool {
   0 <= a < calls.size
     and 0 <= b < calls.size
@@ -9,6 +17,18 @@ pub spec fn are_one_kind(calls: [Call], a: Int, b: Int) -> Bool {
     and calls[a].shape == calls[b].shape
     and calls[a].access == calls[b].access
     and calls[a].tables == calls[b].tables
+}
+
+pub spec fn batches_span_no_write(calls: [Call], findings: [Finding]) -> Bool {
+  every finding in findings {
+    if finding.fix is :batch {
+      every position in finding.calls {
+        every other in finding.calls {
+          other == position or have_no_write_between(calls, other, position)
+        }
+      }
+    }
+  }
 }
 
 // Whether every write to the data of both calls was over before both, or began after both.

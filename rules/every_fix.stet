@@ -2,7 +2,21 @@
 
 part of rules
 
+// ## Anchors
+
+pub spec fn are_anchored_at_first_calls(findings: [Finding]) -> Bool {
+  every finding in findings {
+    if finding.fix is :batch | :overlap { finding.calls.first() == finding.anchor }
+  }
+}
+
 // ## Independence
+
+pub spec fn join_only_independent_calls(calls: [Call], findings: [Finding]) -> Bool {
+  every finding in findings {
+    if finding.fix is :batch | :overlap { are_independent(calls, finding.calls) }
+  }
+}
 
 pub spec fn are_independent(calls: [Call], positions: [Size]) -> Bool {
   every a in positions {
@@ -11,6 +25,20 @@ pub spec fn are_independent(calls: [Call], positions: [Size]) -> Bool {
 }
 
 // ## Writes
+
+// A read only gets a fix if it overlapped no write to its data. A write is only ever batched, and
+// only if it's marked and overlapped no other call to its data.
+pub spec fn respect_writes(calls: [Call], findings: [Finding]) -> Bool {
+  every finding in findings {
+    every position in finding.calls {
+      position < calls.size and calls[position].access == finding.access and match finding.access {
+        :read => saw_same_data(calls, position, position)
+        :write =>
+          finding.fix is :batch and calls[position].is_batchable and ran_alone(calls, position)
+      }
+    }
+  }
+}
 
 pub spec fn is_marked_write(call: Call) -> Bool { call.access is :write and call.is_batchable }
 

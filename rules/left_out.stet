@@ -11,3 +11,11 @@ pub spec fn are_left_out(calls: [Call], listed: [Text], sites: Set<Text>) -> Boo
 pub spec fn count_ours(calls: [Call], left_out: Set<Text>) -> Int {
   calls.count(call => not left_out.has(call.site))
 }
+
+pub spec fn fix_no_listed_site(calls: [Call], findings: [Finding], listed: [Text]) -> Bool {
+  every finding in findings {
+    every position in finding.calls {
+      position < calls.size and not listed.has(calls[position].site)
+    }
+  }
+}

@@ -2,10 +2,30 @@
 
 part of rules
 
+pub spec fn overlaps_were_ready(calls: [Call], findings: [Finding]) -> Bool {
+  every finding in findings {
+    if finding.fix is :overlap {
+      every position in finding.calls {
+        position == finding.anchor or was_ready(calls, position, finding.anchor)
+      }
+    }
+  }
+}
+
 // Whether all that one call needs was over when another started.
 pub spec fn was_ready(calls: [Call], position: Int, other: Int) -> Bool {
   0 <= position < calls.size and every earlier in 0..position {
     if needs_directly(calls[position], calls[earlier]) { is_before(calls, earlier, other) }
+  }
+}
+
+pub spec fn overlaps_leave_none_waiting(calls: [Call], findings: [Finding]) -> Bool {
+  every finding in findings {
+    if finding.fix is :overlap {
+      every position in finding.calls {
+        position == finding.anchor or leaves_none_waiting(calls, findings, finding, position)
+      }
+    }
   }
 }
 

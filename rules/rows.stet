@@ -3,7 +3,6 @@
 
 part of rules
 
-// The promises about single rows are in these terms, and don't rely on `share_data` being right.
 pub spec fn may_touch(call: Call, row: Row) -> Bool {
   call.tables.size == 0
     or call.rows.has(row)
@@ -12,6 +11,14 @@ pub spec fn may_touch(call: Call, row: Row) -> Bool {
 
 pub spec fn may_write_row_of(write: Call, other: Call) -> Bool {
   write.access is :write and any row: Row { may_touch(write, row) and may_touch(other, row) }
+}
+
+pub spec fn reused_rows_were_unchanged(calls: [Call], findings: [Finding]) -> Bool {
+  every finding in findings {
+    if finding.fix is :reuse {
+      every position in finding.calls { rows_were_unchanged(calls, finding.anchor, position) }
+    }
+  }
 }
 
 // Whether no write that may have touched one of a reread's rows ran between its original's start
