@@ -14,10 +14,9 @@ None.
 8. A line never shows several batches or overlaps as one, or names a source that supplied no item.
 
 ## Other rules
-SPEC.md and README.md give the rest. The owner has decided these:
-- **Calls don't record their task.** Calls that were started with no finish between them share one wait, which is only waste if they can all start with the same read. So a wait is missed if it's in exact step with another task, or if a write that nobody awaits was started with it. Any other needless wait counts, even if the page was waiting for something slower.
-- **Batches stay at one depth,** so a tree is batched a level at a time. A call's depth is the length of its longest chain of needs. A loop that updates a post and then fetches its author gets no batch if the updates name no rows, and passes `max_waste: 0`.
-- **A changed answer isn't a write.** A repeated read that returns other keys, or the same keys in another order, gets no fix, but other reads of that data are still reused and moved across it.
+The owner has decided these:
+- **Calls don't record their task.** Calls that were started with no finish between them share one wait, which is only waste if they can all start with the same read. Such a wait counts even if the page was waiting for something slower.
+- **A changed answer isn't a write.** A repeated read that returns other keys, or reorders them, gets no fix, but other reads of that data are still reused and moved across it.
 
 These follow from the spec, or fill its gaps:
 - If a call names rows of several tables that it doesn't list, the failure gives the table of the first such row.
