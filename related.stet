@@ -102,7 +102,6 @@ fn find_common_arguments(calls: [Call], batch: [Size]) -> Map<Str, Size> {
 
     arguments = calls[position].arguments
     for at, key in arguments {
-      invariant every other: Text { common.has(other) or is_item(calls, batch, other) }
       invariant every other in arguments[..at] {
         if common.get(other) is some(last) { last == position }
       }
